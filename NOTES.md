@@ -1,0 +1,14 @@
+# Notes
+
+## Open questions
+- Is "cost per call" the mean or the typical cost? It's taken to be the mean, and no reading is dropped as an outlier, since a rare slow call may be the candidate's own work. So a busy machine widens the ranges.
+- What should happen to a candidate whose batches never outgrow the clock? It ends the comparison with an error that names it. Its work was probably optimized away, and it would otherwise win.
+
+## Rules that must always hold
+1. Within a completed block of rounds, every candidate occupies every position equally often.
+2. Calibration readings never enter the final estimate.
+3. No winner is named while the ratio's interval includes a tie.
+4. The planned number of rounds never depends on who is ahead.
+5. No candidate is measured in batches that were too brief for the clock.
+6. A fixed overhead on each batch doesn't count toward the cost of a call.
+7. No reading is counted twice, or for a batch that wasn't asked for.
