@@ -1,0 +1,89 @@
+// Finds batch sizes for one candidate, by doubling them until the clock can tell a long batch from
+// a short one.
+//
+// It judges the difference between the two, and not a batch's own time, since a large fixed
+// overhead would make even a single call look long enough.
+
+import ./schedule { Length }
+
+// A long batch has this many times the calls of a short one.
+pub const long_factor = 4
+
+// A size has to pass this many trials, so that a slow first call or a stall can't settle it.
+const trials = 5
+
+pub type Nanoseconds = Int where it >= 0
+pub type CallLimit = Int where it >= long_factor
+
+// The calls in a candidate's short and long batches.
+pub data Sizes { short: Int, long: Int } where 1 <= short < long
+
+pub fn Sizes.calls(self, length: Length) -> Int {
+  match length {
+    :short => @short
+    :long => @long
+  }
+}
+
+pub type Outcome = unsettled | settled(Sizes) | unmeasurable
+
+// A trial is a short batch and then a long one. The readings are those of the present sizes.
+pub type Calibration {
+  pub readonly target_ns: Nanoseconds,
+  pub readonly max_calls: CallLimit,
+  sizes: Sizes,
+  short_readings: List<Nanoseconds> = [],
+  long_readings: List<Nanoseconds> = [],
+}
+  claim @sizes.long == long_factor * @sizes.short and @sizes.long <= @max_calls
+  claim 0 <= @short_readings.size - @long_readings.size <= 1
+
+// Long batches will have to take `target_ns` more than short ones.
+pub fn Calibration.new(target_ns: Nanoseconds, max_calls: CallLimit) -> Calibration {
+  Calibration { target_ns, max_calls, sizes: Sizes { short: 1, long: long_factor } }
+}
+
+// The number of calls to time next.
+pub fn Calibration.calls(self) -> Int {
+  claim 1 <= result <= @max_calls
+
+  @sizes.calls(@next_length())
+}
+
+fn Calibration.next_length(self) -> Length {
+  if @short_readings.size == @long_readings.size { :short } else { :long }
+}
+
+pub fn Calibration.record(edit self, elapsed_ns: Nanoseconds) -> Outcome {
+  // Sizes are only accepted once each of five long batches took the target longer than each of five
+  // short ones.
+  claim if result is :settled(sizes) {
+    sizes == old @sizes
+      and old @short_readings.size == 5
+      and old @long_readings.size == 4
+      and every long in old @long_readings + [elapsed_ns] {
+        every short in old @short_readings { long - short >= old @target_ns }
+      }
+  }
+
+  if @next_length() is :short {
+    @short_readings.push(elapsed_ns)
+    return :unsettled
+  }
+
+  @long_readings.push(elapsed_ns)
+  if @clears_target() {
+    return if @long_readings.size == trials { :settled(@sizes) } else { :unsettled }
+  }
+
+  short = min(2 * @sizes.short, @max_calls / long_factor)
+  if short == @sizes.short { return :unmeasurable }
+  @sizes = Sizes { short, long: long_factor * short }
+  @short_readings.clear()
+  @long_readings.clear()
+  :unsettled
+}
+
+fn Calibration.clears_target(self) -> Bool {
+  @long_readings.all(long => @short_readings.all(short => long - short >= @target_ns))
+}

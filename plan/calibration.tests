@@ -1,0 +1,44 @@
+// `time` is given the batch's number and its calls.
+fn calibrate(max_calls: CallLimit, time: fn(Int, Int) -> Int) -> Outcome {
+  var calibration = Calibration.new(3000, max_calls), number = 0
+  loop {
+    expect calibration.calls() <= max_calls
+    outcome = calibration.record(time(number, calibration.calls()))
+    if outcome is not :unsettled { return outcome }
+    number += 1
+  }
+}
+
+// At 10 ns a call, these are the first sizes that are 3000 ns apart.
+const enough = Outcome.settled(Sizes { short: 128, long: 512 })
+
+test "batches grow until the long one takes the target more than the short one" {
+  expect calibrate(1 << 40, (_, calls) => 10 * calls) == enough
+}
+
+test "a slow candidate keeps the smallest batches" {
+  expect calibrate(1 << 40, (_, calls) => 1000 * calls) == :settled(Sizes { short: 1, long: 4 })
+}
+
+test "a large overhead doesn't pass for work" {
+  expect calibrate(1 << 40, (_, calls) => 1_000_000 + 10 * calls) == enough
+}
+
+test "one stall doesn't settle on batches that are too small" {
+  stalled = each(0..14)
+  outcome = calibrate(
+    1 << 40,
+    (number, calls) => 10 * calls + if number == stalled { 1_000_000 } else { 0 },
+  )
+  expect outcome == enough
+}
+
+test "the largest batches that the limit allows are tried" {
+  expect calibrate(403, (_, calls) => 10 * calls) == :settled(Sizes { short: 100, long: 400 })
+  expect calibrate(399, (_, calls) => 10 * calls) == :unmeasurable
+}
+
+test "calls that take no time are unmeasurable" {
+  reading = each(0, 25, Int.max_value())
+  expect calibrate(each(4, 1 << 40, Int.max_value()), (_, _) => reading) == :unmeasurable
+}
