@@ -5,8 +5,17 @@
 import ./calibration { Nanoseconds, Sizes }
 import ./schedule { Round }
 
-// All that decides which batches run. It's fixed before the first of them.
-pub data Plan { sizes: List<Sizes>, blocks: Size, seed: Int } where sizes.size >= 2
+// Which batches will run, and on what clock. It's fixed before the first of them.
+pub data Plan { sizes: List<Sizes>, blocks: Size, seed: Int, resolution_ns: Nanoseconds }
+  where sizes.size >= 2
+
+// The most that the clock's ticks can move a fitted cost: a tick on every long batch, and a tick
+// the other way on every short one.
+pub fn Plan.clock_error_ns(self, candidate: Size) -> F64 {
+  require candidate < @sizes.size
+
+  slope(2.0 * F64(@resolution_ns), @sizes[candidate], 1)
+}
 
 // Each counts from 0, within the one before it.
 pub data Place { block: Size, round: Size, position: Size }

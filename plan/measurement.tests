@@ -3,6 +3,7 @@ fn plan_for(candidates: Size, seed: Int) -> Plan {
     sizes: List.filled_by(candidates, i => Sizes { short: i + 1, long: 4 * (i + 1) }),
     blocks: 3,
     seed,
+    resolution_ns: 1,
   }
 }
 
