@@ -73,7 +73,7 @@ pub fn Measurement.record(edit self, elapsed_ns: Nanoseconds) {
   proved require not @is_finished()
 
   claim @plan == old @plan
-  claim @place.follows(old @place, @plan.sizes.size)
+  claim follows(@place, old @place, @plan.sizes.size)
 
   round = @rounds[@place.round]
   @excess_ns[round.order[@place.position]] += match round.length {
@@ -116,13 +116,15 @@ pub spec fn Plan.asks_for(self, turn: Turn, place: Place) -> Bool {
     and turn.calls == sizes.calls(round.length)
 }
 
-// Whether this is the very next place, so that none was skipped or repeated.
-pub spec fn Place.follows(self, before: Place, candidates: schedule.CandidateCount) -> Bool {
+// Whether `after` is the very next place, so that none was skipped or repeated.
+pub spec fn follows(after: Place, before: Place, candidates: schedule.CandidateCount) -> Bool {
   if before.position + 1 < candidates {
-    @block == before.block and @round == before.round and @position == before.position + 1
+    after.block == before.block
+      and after.round == before.round
+      and after.position == before.position + 1
   } else if before.round + 1 < schedule.rounds_per_block(candidates) {
-    @block == before.block and @round == before.round + 1 and @position == 0
+    after.block == before.block and after.round == before.round + 1 and after.position == 0
   } else {
-    @block == before.block + 1 and @round == 0 and @position == 0
+    after.block == before.block + 1 and after.round == 0 and after.position == 0
   }
 }

@@ -1,0 +1,121 @@
+const brief = Options { blocks: 3, min_batch_ns: 3000 }
+
+fn two_candidates() -> Comparison { Comparison.new(["a", "b"], resolution_ns: 1, options: brief) }
+
+// Runs a comparison to its end, and returns the batches that it asked for.
+fn Comparison.drive(edit self, time: fn(Batch) -> Int) -> List<Batch> {
+  var batches = List<Batch>()
+  while @next() is some(batch) {
+    @record(batch, time(batch))
+    batches.push(batch)
+  }
+
+  batches
+}
+
+test "the cheaper call wins, despite its larger overhead" {
+  var comparison = two_candidates()
+  _ = comparison.drive(batch => [30 * batch.calls, 900_000 + 20 * batch.calls][batch.candidate])
+  found = comparison.report()
+  expect found.costs_ns.map(cost => cost.value) == [30.0, 20.0]
+  expect found.ratio(0, 1).value == 1.5
+  expect found.verdict() == :winner(1)
+}
+
+test "a comparison that makes no sense is refused" {
+  expect Comparison.new([], 1) fails :too_few_candidates
+  expect Comparison.new(["a"], 1) fails :too_few_candidates
+  expect Comparison.new(["a", "b", "a"], 1) fails :duplicate_name("a")
+  expect Comparison.new(List.filled_by(64, i => "{i}"), 1, Options {
+    blocks: 1 << 56,
+  }) fails :too_many_rounds
+}
+
+test "only a sound reading of the requested batch is taken, and only once" {
+  var comparison = two_candidates()
+  while comparison.next() is some(batch) {
+    expect comparison.record(
+      Batch { ..batch, candidate: 1 - batch.candidate },
+      5,
+    ) fails :unexpected_batch
+    expect comparison.record(Batch { ..batch, calls: batch.calls + 1 }, 5) fails :unexpected_batch
+    expect comparison.record(batch, -1) fails :negative_reading(-1)
+    comparison.record(batch, 10 * batch.calls)
+    expect comparison.record(batch, 10 * batch.calls) fails :unexpected_batch
+  }
+
+  expect comparison.report().costs_ns.map(cost => cost.value) == [10.0, 10.0]
+}
+
+test "every planned round is run before there's a report, whoever is ahead" {
+  costs = [each(1, 50, 1_000_000), 50]
+  var comparison = two_candidates(), measured = 0
+  while comparison.next() is some(batch) {
+    expect comparison.planned_rounds == 12 and comparison.completed_rounds() == measured / 2
+    expect comparison.report() fails :unfinished
+    comparison.record(batch, costs[batch.candidate] * batch.calls)
+    if batch.place is not none { measured += 1 }
+  }
+
+  expect measured == 24 and comparison.completed_rounds() == 12
+}
+
+test "the batches that a caller is given are balanced in each block" {
+  count = each(2..6)
+  var comparison = Comparison.new(List.filled_by(count, i => "{i}"), 1, brief)
+  batches = comparison.drive(batch => 99 * batch.calls).filter(batch => batch.place is not none)
+  for block in batches.chunks(batches.size / brief.blocks) {
+    var seen = Map<(Int, Int), Int>()
+    for index, batch in block { seen.increment((batch.candidate, index % count)) }
+    expect seen.size == count * count and Set.of(seen.values()).size == 1
+  }
+}
+
+test "a candidate that was slow during calibration isn't held to it" {
+  var comparison = two_candidates()
+  _ = comparison.drive(
+    batch => batch.calls * if batch.place is none and batch.candidate == 0 { 70 } else { 10 }
+  )
+  expect comparison.report().costs_ns.map(cost => cost.value) == [10.0, 10.0]
+  expect comparison.report().verdict() == :inconclusive
+}
+
+test "measured batches span many ticks of a coarse clock" {
+  tick = each(1, 1000, 15_625_000)
+  var comparison = Comparison.new(["a", "b"], tick, Options { blocks: 2, min_batch_ns: 0 })
+  batches = comparison.drive(batch => batch.calls * [3, 800][batch.candidate] / tick * tick)
+  for batch in batches.filter(batch => batch.place is not none) {
+    expect batch.calls * [3, 800][batch.candidate] >= 33 * tick
+  }
+
+  expect comparison.report().ratio(0, 1).includes(3.0 / 800.0)
+}
+
+test "a candidate whose work was optimized away is named, and doesn't win" {
+  var comparison = two_candidates()
+  batches = comparison.drive(batch => 25 + batch.calls * [10, 0][batch.candidate])
+  expect batches.all(batch => batch.place is none)
+  expect comparison.report() fails :unmeasurable("b")
+}
+
+test "any measured readings give a report whose estimates are in order" (
+  first: Nanoseconds,
+  rest: List<Nanoseconds>,
+  seed: Int,
+  confidence: Confidence,
+) {
+  readings = rest + [first]
+  var comparison = Comparison.new(["a", "b"], 1, Options { ..brief, seed, confidence })
+  _ = comparison.drive(batch => if batch.place is none {
+    1000 * batch.calls
+  } else {
+    readings[batch.number % readings.size]
+  })
+
+  found = comparison.report()
+  for range in found.costs_ns + [found.ratio(0, 1), found.ratio(1, 0)] {
+    expect 0.0 <= range.low <= range.value <= range.high
+  }
+
+  expect found.verdict_between(0, 1) == found.verdict_between(1, 0)
+}
