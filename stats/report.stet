@@ -4,6 +4,8 @@ import ../plan/measurement { Measurement }
 import ./estimate { Estimate, Series }
 import ./student
 
+part wording
+
 pub type Confidence = F64 where 0.0 < it < 1.0
 
 // `inconclusive` says that the evidence is insufficient, and not that the candidates are equal.

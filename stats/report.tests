@@ -49,3 +49,29 @@ test "a cost's range allows for both noise and the clock" {
   cost = report_of([[99, 5], [101, 5]], 0.9).costs_ns[0]
   expect cost.low.to_fixed(4) == "87.2928" and cost.high.to_fixed(4) == "112.7072"
 }
+
+test "a report prints each cost, each pair and the verdict" {
+  expect "{report_of([[10, 10, 2500], [10, 10, 2500]])}" == """
+    c0: 10.00 ns per call (10.00 ns to 10.00 ns)
+    c1: 10.00 ns per call (10.00 ns to 10.00 ns)
+    c2: 2.50 us per call (2.50 us to 2.50 us)
+    c0 / c1: 1.000 (1.000 to 1.000), insufficient evidence
+    c2 / c0: 250.000 (249.975 to 250.025), c0 is faster
+    c2 / c1: 250.000 (249.975 to 250.025), c1 is faster
+    The evidence is insufficient to name the fastest.
+    """
+
+  expect "{report_of([[9, 5], [9, 5]])}".ends_with("\nFastest: c1")
+}
+
+test "a narrow win is printed with enough digits to show it" {
+  expect ratio_text(Estimate { value: 1.01, low: 1.00002, high: 1.02 })
+    == "1.01000 (1.00002 to 1.02000)"
+  closest = Estimate { value: 1.5, low: 1.0 + F64.epsilon(), high: 2.0 }
+  expect ratio_text(closest).contains("(1.0000000000000002 to")
+}
+
+expect ratio_text(Estimate { value: 5.0, low: 0.0, high: F64.infinity() })
+  == "5.000 (0.000 to infinity)"
+
+expect time_text(4.5e6) == "4.50 ms" and time_text(12e9) == "12.00 s"
