@@ -1,0 +1,80 @@
+// Runs whole comparisons on a simulated machine, where the true costs are known, to see that the
+// ranges hold as often as they say.
+
+import fairbench { Batch, Comparison, Options, Report }
+import random
+
+type Trouble = jitter | warm_up | drift | stalls | coarse_clock | cold_caches
+
+type Machine { trouble: Trouble, rng: random.Rng, now: F64 = 0.0, previous: Int = -1 }
+
+fn Trouble.tick(self) -> Int {
+  if self is :coarse_clock { 1000 } else { 1 }
+}
+
+// Every machine has 5% jitter, and an overhead that's as long as a short batch.
+fn Machine.time(edit self, batch: Batch, cost: F64) -> Int {
+  work = (50_000.0 + cost * F64(batch.calls)) * (1.0 + 0.05 * @rng.normal())
+  start = @now
+  @now += match @trouble {
+    :jitter | :coarse_clock => work
+    :warm_up => work * (1.0 + 2.0 * (-start / 1e7).exp())
+    :drift => work * (1.0 + 0.3 * (start / 2e6).sin())
+    :stalls => if @rng.chance(work / 1e7) { work + 1e6 } else { work }
+    :cold_caches => if batch.candidate == 0 and @previous != 0 { work + 40_000.0 } else { work }
+  }
+
+  @previous = batch.candidate
+  @read_clock(@now) - @read_clock(start)
+}
+
+fn Machine.read_clock(self, at: F64) -> Int {
+  (at.floor().to_int() else panic("the simulated time is finite")) / @trouble.tick()
+    * @trouble.tick()
+}
+
+fn compare(costs: [F64], trouble: Trouble, seed: Int) -> Report {
+  var machine = Machine { trouble, rng: random.new(-1 - seed) }
+  names = List.filled_by(costs.size, i => "{i}")
+  var comparison =
+    Comparison.new(names, trouble.tick(), Options { blocks: 12, min_batch_ns: 100_000, seed })
+  while comparison.next() is some(batch) {
+    comparison.record(batch, machine.time(batch, costs[batch.candidate]))
+  }
+
+  comparison.report()
+}
+
+fn many_reports(costs: [F64], trouble: Trouble) -> List<Report> {
+  List.filled_by(200, seed => compare(costs, trouble, seed))
+}
+
+// At 95%, 10 of 200 comparisons are expected to miss, with a standard deviation of 3.
+const allowed_misses = 19
+
+test "equal candidates seldom get a winner" {
+  reports = many_reports([40.0, 40.0, 40.0], each(Trouble.all))
+  false_winners = reports.count(
+    report => [(0, 1), (0, 2), (1, 2)].any(((a, b)) => report.verdict_between(a, b) is :winner(_))
+  )
+  expect false_winners <= allowed_misses
+}
+
+test "a ratio's range holds the true ratio" {
+  reports = many_reports([60.0, 40.0], each(Trouble.all))
+  expect reports.count(report => not report.ratio(0, 1).includes(1.5)) <= allowed_misses
+  expect reports.all(report => report.verdict() != :winner(0))
+}
+
+// The other troubles change what a call really costs.
+test "a cost's range holds the true cost" {
+  reports = many_reports([60.0, 40.0], each(:jitter, :coarse_clock, :cold_caches))
+  held =
+    reports.count(report => report.costs_ns[0].includes(60.0) and report.costs_ns[1].includes(40.0))
+  expect reports.size - held <= allowed_misses
+}
+
+test "a real difference is found" {
+  reports = many_reports([50.0, 40.0], each(:jitter, :warm_up, :drift, :coarse_clock))
+  expect reports.count(report => report.verdict() != :winner(1)) <= allowed_misses
+}
