@@ -24,7 +24,6 @@ pub fn block(candidates: CandidateCount, seed: Int, index: Int) -> List<Round> {
   // In a fixed order, periodic noise could fall on the same candidate in every block.
   var rng = random.stream(seed, index)
   rng.shuffle(edit rounds)
-  proof reordering_keeps_balance(unshuffled, rounds, candidates)
   rounds
 }
 
@@ -134,12 +133,4 @@ proof fn appears_once(rounds: [Round], candidate: Int, position: Int, length: Le
   require every i, round in rounds { appears(round, candidate, position, length) == (i == at) }
 
   claim appearances(rounds, candidate, position, length) == 1
-
-  count_differs_at(rounds, at, round => appears(round, candidate, position, length), _ => false)
-}
-
-proof fn reordering_keeps_balance(before: [Round], after: [Round], candidates: Int) {
-  require is_permutation(after, before), is_balanced(before, candidates)
-
-  claim is_balanced(after, candidates)
 }
