@@ -157,7 +157,9 @@ pub fn Comparison.next(self) -> Batch? {
   }
 
   // Once the rounds have begun, nothing else is run between them.
-  claim if result is some(batch) { (batch.place is none) == (@stage is :calibrating(_)) }
+  claim if result is some(batch) {
+    if @stage is :measuring(measured) { batch.place == measured.place } else { batch.place is none }
+  }
 
   claim (result is none) == (@completed_rounds() == @planned_rounds or @stage is :unmeasurable(_))
 
@@ -204,6 +206,11 @@ pub fn Comparison.record(edit self, batch: Batch, elapsed_ns: Int) fails RecordE
   // A measured one moves on by exactly one place.
   claim if succeeds and batch.place is some(place) {
     @stage is :measuring(measured) and measurement.follows(measured.place, place, @names.size)
+  }
+
+  // The measured rounds are given that reading, and nothing else.
+  claim if succeeds and old @stage is :measuring(before) {
+    @stage is :measuring(after) and identical(after, measurement.with_reading(before, elapsed_ns))
   }
 
   if @next() != batch { fail :unexpected_batch }

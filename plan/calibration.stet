@@ -40,12 +40,16 @@ pub type Calibration {
 
 // Long batches will have to take `target_ns` more than short ones.
 pub fn Calibration.new(target_ns: Nanoseconds, max_calls: CallLimit) -> Calibration {
+  claim result.short_readings.is_empty()
+
   Calibration { target_ns, max_calls, sizes: Sizes { short: 1, long: long_factor } }
 }
 
 // The number of calls to time next.
 pub fn Calibration.calls(self) -> Int {
   claim 1 <= result <= @max_calls
+  claim result
+    == if @short_readings.size > @long_readings.size { @sizes.long } else { @sizes.short }
 
   @sizes.calls(@next_length())
 }
@@ -64,6 +68,15 @@ pub fn Calibration.record(edit self, elapsed_ns: Nanoseconds) -> Outcome {
       and every long in old @long_readings + [elapsed_ns] {
         every short in old @short_readings { long - short >= old @target_ns }
       }
+  }
+
+  // Readings are kept as they came, and never outlive the sizes that they were taken at.
+  claim if @sizes != old @sizes {
+    @short_readings.is_empty() and @long_readings.is_empty()
+  } else if old @short_readings.size > old @long_readings.size {
+    @short_readings == old @short_readings and @long_readings == old @long_readings + [elapsed_ns]
+  } else {
+    @short_readings == old @short_readings + [elapsed_ns] and @long_readings == old @long_readings
   }
 
   if @next_length() is :short {

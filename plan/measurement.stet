@@ -102,6 +102,14 @@ fn slope(excess_ns: F64, sizes: Sizes, batches_per_size: Size) -> F64 {
   excess_ns / (F64(batches_per_size) * F64(sizes.long - sizes.short))
 }
 
+// Lets a claim describe `record`, which it can't call.
+pub fn with_reading(take measured: Measurement, elapsed_ns: Nanoseconds) -> Measurement {
+  proved require not measured.is_finished()
+
+  measured.record(elapsed_ns)
+  measured
+}
+
 pub spec fn Measurement.has_no_readings(self) -> Bool {
   @place == Place { block: 0, round: 0, position: 0 }
     and @costs.size == 0
