@@ -22,6 +22,31 @@ test "the cheaper call wins, despite its larger overhead" {
   expect found.verdict() == :winner(1)
 }
 
+test "the default options are those in the README" {
+  expect Options {} == Options {
+    blocks: 30,
+    confidence: 0.95,
+    min_batch_ns: 2_000_000,
+    max_calls: 1 << 40,
+    seed: 0,
+  }
+}
+
+// The first sizes are 1 and 4 calls, so they're far enough apart once 3 calls take the target.
+test "by default, a long batch outlasts a short one by 2 ms and by 100 ticks" {
+  (tick, cost, expected_calls) = each(
+    (1, 666_667, [1, 4]),
+    (1, 666_666, [2, 8]),
+    (30_000, 1_000_000, [1, 4]),
+    (30_000, 999_999, [2, 8]),
+  )
+
+  var comparison = Comparison.new(["a", "b"], tick)
+  measured = comparison.drive(batch => cost * batch.calls).filter(batch => batch.place is not none)
+  expect Set.of(measured.map(batch => batch.calls)) == Set.of(expected_calls)
+  expect measured.size == 30 * 4 * 2
+}
+
 test "a comparison that makes no sense is refused" {
   expect Comparison.new([], 1) fails :too_few_candidates
   expect Comparison.new(["a"], 1) fails :too_few_candidates
@@ -118,4 +143,14 @@ test "any measured readings give a report whose estimates are in order" (
   }
 
   expect found.verdict_between(0, 1) == found.verdict_between(1, 0)
+}
+
+test "each error says what went wrong" {
+  expect "{SetupError.too_few_candidates}" == "a comparison needs at least two candidates"
+  expect "{SetupError.duplicate_name("sort")}" == "two candidates are named sort"
+  expect "{SetupError.too_many_rounds}".contains("Options.blocks")
+  expect "{RecordError.unexpected_batch}" == "the comparison isn't waiting for that batch"
+  expect "{RecordError.negative_reading(-3)}" == "a batch can't take -3 ns"
+  expect "{ReportError.unfinished}" == "the planned rounds haven't all been run"
+  expect "{ReportError.unmeasurable("sort")}".starts_with(`"sort" is too fast to time`)
 }
