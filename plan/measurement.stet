@@ -14,7 +14,8 @@ pub data Plan { sizes: List<Sizes>, blocks: Size, seed: Int, resolution_ns: Nano
 pub fn Plan.clock_error_ns(self, candidate: Size) -> F64 {
   require candidate < @sizes.size
 
-  slope(2.0 * F64(@resolution_ns), @sizes[candidate], 1)
+  sizes = @sizes[candidate]
+  2.0 * F64(@resolution_ns) / F64(sizes.long - sizes.short)
 }
 
 // Each counts from 0, within the one before it.

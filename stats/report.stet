@@ -28,12 +28,35 @@ pub fn analyze(names: [Text], measured: Measurement, confidence: Confidence) -> 
 
   claim result.names == names
 
-  series = List.filled_by(names.size, candidate => {
-    Series {
-      costs: measured.costs.map(block => block[candidate]),
-      clock_error: measured.plan.clock_error_ns(candidate),
+  // Each range comes from its own candidates' blocks and clock errors, with its share of the risk.
+  spec degrees = measured.plan.blocks - 1
+  spec n = F64(names.size)
+
+  claim every candidate, cost in result.costs_ns {
+    identical(
+      cost,
+      estimate.cost(
+        own_series(measured, candidate),
+        student.critical_value((1.0 - confidence) / n, degrees),
+      ),
+    )
+  }
+
+  claim every top in 0..names.size {
+    every bottom in 0..names.size {
+      top == bottom
+        or identical(
+          result.ratio(top, bottom),
+          estimate.ratio(
+            own_series(measured, top),
+            own_series(measured, bottom),
+            student.critical_value((1.0 - confidence) / (n * (n - 1.0) / 2.0), degrees),
+          ),
+        )
     }
-  })
+  }
+
+  series = List.filled_by(names.size, candidate => own_series(measured, candidate))
 
   // The risk is split among the costs, and again among the pairs (Bonferroni's correction), so that
   // adding candidates doesn't make a false winner likelier.
@@ -49,6 +72,24 @@ pub fn analyze(names: [Text], measured: Measurement, confidence: Confidence) -> 
   })
 
   Report { names, costs_ns: series.map(one => estimate.cost(one, for_costs)), ratios }
+}
+
+fn own_series(measured: Measurement, candidate: Size) -> Series {
+  proved require candidate < measured.plan.sizes.size and measured.costs.size >= 2
+
+  spec sizes = measured.plan.sizes[candidate]
+
+  claim result.costs.size == measured.costs.size
+  claim every block, cost in result.costs { identical(cost, measured.costs[block][candidate]) }
+  claim identical(
+    result.clock_error,
+    2.0 * F64(measured.plan.resolution_ns) / F64(sizes.long - sizes.short),
+  )
+
+  Series {
+    costs: measured.costs.map(block => block[candidate]),
+    clock_error: measured.plan.clock_error_ns(candidate),
+  }
 }
 
 // The cost of `first` divided by that of `second`, so it's below 1 if `first` is faster.
