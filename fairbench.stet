@@ -102,6 +102,15 @@ data Calibrating { settled: List<Sizes>, current: Calibration }
 
 type Stage = calibrating(Calibrating) | measuring(Measurement) | unmeasurable(Text)
 
+// The sizes of the candidates that have been calibrated, by candidate.
+spec fn Stage.calibrated_sizes(self) -> [Sizes] {
+  match self {
+    :calibrating(state) => state.settled
+    :measuring(measured) => measured.plan.sizes
+    :unmeasurable(_) => []
+  }
+}
+
 pub type Comparison {
   pub readonly names: List<Text>,
 
@@ -117,6 +126,7 @@ pub type Comparison {
   claim if @stage is :calibrating(state) {
     state.settled.size < @names.size
       and state.current.target_ns == max(@options.min_batch_ns, 100 * @resolution_ns)
+      and state.current.max_calls == @options.max_calls
   }
   claim if @stage is :measuring(measured) {
     measured.plan.sizes.size == @names.size
@@ -124,6 +134,7 @@ pub type Comparison {
       and measured.plan.seed == @options.seed
       and measured.plan.resolution_ns == @resolution_ns
   }
+  claim every sizes in @stage.calibrated_sizes() { sizes.long <= @options.max_calls }
 
 pub fn Comparison.new(
   take names: List<Text>,
@@ -133,7 +144,10 @@ pub fn Comparison.new(
   claim if succeeds {
     result.names == old names
       and identical(result.options, options)
-      and result.stage is :calibrating(_)
+      and result.resolution_ns == resolution_ns
+      and result.stage is :calibrating(state)
+      and state.settled.is_empty()
+      and state.current.is_fresh()
   }
 
   if names.size < 2 { fail :too_few_candidates }
@@ -154,6 +168,23 @@ pub fn Comparison.next(self) -> Batch? {
   claim if result is some(batch) and batch.place is some(place) {
     schedule.block(@names.size, @options.seed, place.block).get(place.round) is some(round)
       and round.order.get(place.position) == batch.candidate
+  }
+
+  // A candidate is measured at its own calibrated sizes.
+  claim if result is some(batch) and batch.place is some(place) {
+    schedule.block(@names.size, @options.seed, place.block).get(place.round) is some(round)
+      and @stage.calibrated_sizes().get(batch.candidate) is some(sizes)
+      and batch.calls == if round.length is :short { sizes.short } else { sizes.long }
+  }
+
+  // Calibration runs the first candidate that has no sizes yet.
+  claim if result is some(batch) and @stage is :calibrating(state) {
+    batch.candidate == state.settled.size and batch.calls == state.current.calls()
+  }
+
+  // A caller can run any batch that it's given.
+  claim if result is some(batch) {
+    batch.candidate < @names.size and 1 <= batch.calls <= @options.max_calls
   }
 
   // Once the rounds have begun, nothing else is run between them.
@@ -196,7 +227,21 @@ pub fn Comparison.record(edit self, batch: Batch, elapsed_ns: Int) fails RecordE
   // No reading changes the plan.
   claim @planned_rounds == old @planned_rounds
     and @names == old @names
+    and @resolution_ns == old @resolution_ns
     and identical(@options, old @options)
+
+  // A candidate's sizes come from its own readings, and no other candidate's sizes change.
+  claim if succeeds and old @stage is :calibrating(before) {
+    match calibration.with_reading(before.current, elapsed_ns) {
+      (current, :unsettled) => @stage is :calibrating(after)
+        and after.settled == before.settled
+        and identical(after.current, current)
+      (_, :settled(sizes)) => @stage.calibrated_sizes() == before.settled + [sizes]
+        and @stage.calibrated_sizes().get(batch.candidate) == sizes
+        and if @stage is :calibrating(after) { after.current.is_fresh() }
+      (_, :unmeasurable) => @stage is :unmeasurable(name) and name == @names[batch.candidate]
+    }
+  }
 
   // A calibration reading leaves nothing in what the report is made from.
   claim if succeeds and batch.place is none and @stage is :measuring(measured) {

@@ -40,7 +40,7 @@ pub type Calibration {
 
 // Long batches will have to take `target_ns` more than short ones.
 pub fn Calibration.new(target_ns: Nanoseconds, max_calls: CallLimit) -> Calibration {
-  claim result.short_readings.is_empty()
+  claim result.is_fresh()
 
   Calibration { target_ns, max_calls, sizes: Sizes { short: 1, long: long_factor } }
 }
@@ -69,6 +69,17 @@ pub fn Calibration.record(edit self, elapsed_ns: Nanoseconds) -> Outcome {
         every short in old @short_readings { long - short >= old @target_ns }
       }
   }
+
+  // They're accepted as soon as that's so, and are only given up when a trial falls short. A
+  // candidate is only given up on at the largest sizes that the limit allows.
+  spec ends_trial = old @short_readings.size > old @long_readings.size
+  spec passes = every long in old @long_readings + [elapsed_ns] {
+    every short in old @short_readings { long - short >= old @target_ns }
+  }
+
+  claim if ends_trial and passes and old @short_readings.size == 5 { result is :settled(_) }
+  claim if @sizes != old @sizes or result is :unmeasurable { ends_trial and not passes }
+  claim if result is :unmeasurable { @sizes.long + 4 > @max_calls }
 
   // Readings are kept as they came, and never outlive the sizes that they were taken at.
   claim if @sizes != old @sizes {
@@ -99,4 +110,17 @@ pub fn Calibration.record(edit self, elapsed_ns: Nanoseconds) -> Outcome {
 
 fn Calibration.clears_target(self) -> Bool {
   @long_readings.all(long => @short_readings.all(short => long - short >= @target_ns))
+}
+
+// Lets a claim describe `record`, which it can't call.
+pub fn with_reading(
+  take calibration: Calibration,
+  elapsed_ns: Nanoseconds,
+) -> (Calibration, Outcome) {
+  outcome = calibration.record(elapsed_ns)
+  (calibration, outcome)
+}
+
+pub spec fn Calibration.is_fresh(self) -> Bool {
+  @sizes.short == 1 and @short_readings.is_empty() and @long_readings.is_empty()
 }
