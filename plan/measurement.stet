@@ -3,7 +3,10 @@
 // Batch sizes are all that it's given from calibration.
 
 import ./calibration { Nanoseconds, Sizes }
-import ./schedule { Round }
+import ./readings { Readings }
+import ./schedule { Length, Round }
+
+part tally
 
 // Which batches will run, and on what clock. It's fixed before the first of them.
 pub data Plan { sizes: List<Sizes>, blocks: Size, seed: Int, resolution_ns: Nanoseconds }
@@ -33,28 +36,23 @@ pub type Measurement {
   // The rounds of the present block.
   rounds: List<Round>,
 
-  // For each candidate, its long readings less its short ones, so far in the present block.
-  excess_ns: List<F64>,
+  // Each candidate's readings so far in the present block.
+  pending: List<Readings>,
 }
   claim @rounds == schedule.block(@plan.sizes.size, @plan.seed, @place.block)
   claim @place.round < @rounds.size and @place.position < @plan.sizes.size
   claim @place.block < @plan.blocks
     or @place == Place { block: @plan.blocks, round: 0, position: 0 }
   claim @costs.size == @place.block and every row in @costs { row.size == @plan.sizes.size }
-  claim @excess_ns.size == @plan.sizes.size
+  claim @pending.size == @plan.sizes.size
+  claim is_tallied(@pending, @rounds, @place.round, @place.position)
 
 pub fn Measurement.new(take plan: Plan) -> Measurement {
   claim result.plan == old plan and result.has_no_readings()
 
   rounds = schedule.block(plan.sizes.size, plan.seed, 0)
-  excess_ns = List.filled(plan.sizes.size, 0.0)
-  Measurement {
-    plan,
-    place: Place { block: 0, round: 0, position: 0 },
-    costs: [],
-    rounds,
-    excess_ns,
-  }
+  pending = List.filled(plan.sizes.size, Readings {})
+  Measurement { plan, place: Place { block: 0, round: 0, position: 0 }, costs: [], rounds, pending }
 }
 
 pub fn Measurement.is_finished(self) -> Bool { @place.block == @plan.blocks }
@@ -76,31 +74,49 @@ pub fn Measurement.record(edit self, elapsed_ns: Nanoseconds) {
   claim @plan == old @plan
   claim follows(@place, old @place, @plan.sizes.size)
 
-  round = @rounds[@place.round]
-  @excess_ns[round.order[@place.position]] += match round.length {
-    :short => -F64(elapsed_ns)
-    :long => F64(elapsed_ns)
+  // The reading counts once, for the candidate and the size that were asked for. A block's cost is
+  // fitted from its candidate's own readings and sizes, and never changes afterward.
+  claim every candidate in 0..@plan.sizes.size {
+    if (old self).due(candidate, elapsed_ns) returns own {
+      if @place.block == old @place.block {
+        @pending[candidate] == own
+      } else {
+        identical(@costs[old @place.block][candidate], own.cost_ns(@plan.sizes[candidate]))
+      }
+    }
   }
 
+  claim identical(@costs[..old @costs.size], old @costs)
+
+  round = @rounds[@place.round]
+  @pending[round.order[@place.position]].add(round.length, elapsed_ns)
+
   candidates = @plan.sizes.size
+  prove is_tallied(@pending, @rounds, @place.round, @place.position + 1) by {
+    turn_is_counted(@rounds, @place.round, @place.position, candidates)
+  }
+
   if @place.position + 1 < candidates {
     @place.position += 1
   } else if @place.round + 1 < @rounds.size {
+    prove is_tallied(@pending, @rounds, @place.round + 1, 0) by {
+      round_ends(@rounds, @place.round, candidates)
+      round_starts(@rounds, @place.round + 1)
+    }
+
     @place = Place { block: @place.block, round: @place.round + 1, position: 0 }
   } else {
-    @costs.push(
-      List.filled_by(candidates, i => slope(@excess_ns[i], @plan.sizes[i], @rounds.size / 2))
-    )
+    prove every own in @pending {
+      2 * own.short.size == @rounds.size and 2 * own.long.size == @rounds.size
+    } by {
+      round_ends(@rounds, @place.round, candidates)
+    }
+
+    @costs.push(List.filled_by(candidates, i => @pending[i].cost_ns(@plan.sizes[i])))
     @place = Place { block: @place.block + 1, round: 0, position: 0 }
     @rounds = schedule.block(candidates, @plan.seed, @place.block)
-    @excess_ns = List.filled(candidates, 0.0)
+    for edit own in @pending { own.clear() }
   }
-}
-
-// The least-squares slope of time against calls, given the same number of batches at both sizes.
-// The line's intercept is the fixed overhead.
-fn slope(excess_ns: F64, sizes: Sizes, batches_per_size: Size) -> F64 {
-  excess_ns / (F64(batches_per_size) * F64(sizes.long - sizes.short))
 }
 
 // Lets a claim describe `record`, which it can't call.
@@ -114,7 +130,21 @@ pub fn with_reading(take measured: Measurement, elapsed_ns: Nanoseconds) -> Meas
 pub spec fn Measurement.has_no_readings(self) -> Bool {
   @place == Place { block: 0, round: 0, position: 0 }
     and @costs.size == 0
-    and every excess in @excess_ns { excess == 0.0 }
+    and every own in @pending { own.short.is_empty() and own.long.is_empty() }
+}
+
+// What a candidate's readings in this block should be, once the present turn's has been taken. Only
+// a claim calls this, to check `record`, so it mustn't share its code.
+fn Measurement.due(self, candidate: Size, elapsed_ns: Nanoseconds) -> Readings {
+  proved require candidate < @pending.size
+
+  own = @pending[candidate]
+  round = @rounds[@place.round]
+  if candidate != round.order[@place.position] { return own }
+  match round.length {
+    :short => Readings { ..own, short: own.short + [elapsed_ns] }
+    :long => Readings { ..own, long: own.long + [elapsed_ns] }
+  }
 }
 
 // Whether `turn` is what the schedule has at `place`.

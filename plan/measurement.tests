@@ -34,6 +34,11 @@ test "the largest readings don't overflow" {
   expect measurement.costs[0] == [0.0, 0.0, 0.0]
 }
 
+test "the largest overhead rounds none of the work away" {
+  measurement = measure(plan_for(3, 0), (turn, _) => Int.max_value() - 1000 + 7 * turn.calls)
+  expect measurement.costs[0] == [7.0, 7.0, 7.0]
+}
+
 test "the turns are the same whoever is ahead" (costs: [u16; 3], seed: Int) {
   var tied = List<Turn>(), uneven = List<Turn>()
   _ = measure(plan_for(3, seed), (turn, _) => {

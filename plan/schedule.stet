@@ -16,6 +16,7 @@ pub fn block(candidates: CandidateCount, seed: Int, index: Int) -> List<Round> {
   claim result.size == rounds_per_block(candidates)
   claim every round in result { is_lineup(round.order, candidates) }
   claim is_balanced(result, candidates)
+  claim every length: Length { 2 * rounds_of(result, length) == result.size }
 
   var rounds = design(candidates, :short) + design(candidates, :long)
   spec unshuffled = rounds
@@ -118,6 +119,10 @@ pub spec fn is_balanced(rounds: [Round], candidates: Int) -> Bool {
 
 spec fn squares(candidates: Int) -> Int {
   if candidates % 2 == 0 { 1 } else { 2 }
+}
+
+pub spec fn rounds_of(rounds: [Round], length: Length) -> Int {
+  rounds.count(round => round.length == length)
 }
 
 pub spec fn appearances(rounds: [Round], candidate: Int, position: Int, length: Length) -> Int {

@@ -1,0 +1,60 @@
+// One candidate's readings in one block, and the cost per call that they show.
+
+import ./calibration { Nanoseconds, Sizes }
+import ./schedule { Length }
+
+pub data Readings { short: List<Nanoseconds> = [], long: List<Nanoseconds> = [] }
+
+pub fn Readings.add(edit self, length: Length, elapsed_ns: Nanoseconds) {
+  match length {
+    :short => @short.push(elapsed_ns)
+    :long => @long.push(elapsed_ns)
+  }
+}
+
+pub fn Readings.clear(edit self) {
+  @short.clear()
+  @long.clear()
+}
+
+// The least-squares slope of time against calls. The line's intercept is the fixed overhead.
+pub fn Readings.cost_ns(self, sizes: Sizes) -> F64 {
+  // Otherwise the overhead wouldn't cancel.
+  proved require @short.size == @long.size and @long.size >= 1
+
+  F64(@excess_ns()) / (F64(@long.size) * F64(sizes.long - sizes.short))
+}
+
+// How much longer the long batches took than the short ones. It's exact, so that a large overhead
+// can't round any of the work away.
+fn Readings.excess_ns(self) -> i128 {
+  claim result == @long.sum() - @short.sum()
+
+  @long.sum(ns => i128(ns)) - @short.sum(ns => i128(ns))
+}
+
+pub proof fn overhead_is_ignored(bare: Readings, burdened: Readings, overhead: Int, sizes: Sizes) {
+  require bare.short.size == bare.long.size and bare.long.size >= 1
+  require is_raised(burdened.short, bare.short, overhead)
+  require is_raised(burdened.long, bare.long, overhead)
+
+  claim identical(burdened.cost_ns(sizes), bare.cost_ns(sizes))
+
+  raised_sum(burdened.short, bare.short, overhead)
+  raised_sum(burdened.long, bare.long, overhead)
+}
+
+// Whether `raised` is `bare` with `overhead` added to each reading.
+pub spec fn is_raised(raised: [Nanoseconds], bare: [Nanoseconds], overhead: Int) -> Bool {
+  raised.size == bare.size and every i, ns in bare { raised[i] == ns + overhead }
+}
+
+proof fn raised_sum(raised: [Nanoseconds], bare: [Nanoseconds], overhead: Int) {
+  require is_raised(raised, bare, overhead)
+
+  claim raised.sum() == bare.sum() + overhead * bare.size
+
+  if bare.size > 0 {
+    raised_sum(raised[..bare.size - 1], bare[..bare.size - 1], overhead)
+  }
+}
