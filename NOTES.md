@@ -3,6 +3,7 @@
 ## Open questions
 - Is "cost per call" the mean or the typical cost? It's taken to be the mean, and no reading is dropped as an outlier, since a rare slow call may be the candidate's own work. So a busy machine widens the ranges.
 - What should happen to a candidate whose batches never outgrow the clock? It ends the comparison with an error that names it. Its work was probably optimized away, and it would otherwise win.
+- How brief is too brief, once calibration is over? It's taken to be under 10 ticks, a tenth of calibration's least, so that a candidate can speed up tenfold as it warms. One that speeds up more may get that same error, and isn't calibrated again.
 
 ## Rules that must always hold
 1. Within a completed block of rounds, every candidate occupies every position equally often.

@@ -45,7 +45,7 @@ Times are in nanoseconds, and a candidate is an index into the names.
 | `comparison.next()` | Returns the batch to time, or none at the end. |
 | `comparison.record(batch, elapsed_ns)` | Takes the whole batch's time. It fails for any other batch, or a negative time. |
 | `comparison.planned_rounds`, `completed_rounds()` | Show progress. |
-| `comparison.report()` | Fails with `:unfinished` before the last round, or `:unmeasurable(name)` if a candidate's batches never grew long enough. |
+| `comparison.report()` | Fails with `:unfinished` before the last round, or `:unmeasurable(name)` if a candidate's batches never grew long enough, or didn't stay so (step 5). |
 | `report.costs_ns[a]`, `report.ratio(a, b)` | An `Estimate { value, low, high }` of a's cost, or of a's divided by b's. A ratio's `high` is infinite if b's cost can't be told from zero. |
 | `report.verdict_between(a, b)` | `:winner(candidate)` or `:inconclusive`, which doesn't mean equal. |
 | `report.verdict()` | The same, for a candidate that beats all the others. |
@@ -63,6 +63,7 @@ Times are in nanoseconds, and a candidate is an index into the names.
 2. **Rounds.** A round has one batch of each of the n candidates. A block has 2n rounds, or 4n if n is odd, in shuffled order. It's a Williams design at each batch size, which balances both positions and who follows whom in a round.
 3. **Fit.** A candidate's cost in a block is the slope of time against calls, which leaves out fixed overhead.
 4. **Ranges.** Each block is one sample. Costs get Student's t intervals, and ratios get Fieller's, paired by block. Both are corrected for how many there are (Bonferroni), and widened by a tick for each reading.
+5. **The clock again,** since a candidate's work can vanish after calibration. There's no report if one of its long batches took under 10 ticks, or if all its batches in some block were less than 10 ticks apart. Every planned round is still run first.
 
 The ranges assume that blocks are roughly independent and normal, and they describe this run. They can't see a bias that lasts throughout it, such as code layout. Your own loop counts as part of a call. If a result is inconclusive, run one longer comparison, since repeating until there's a winner will find false ones.
 

@@ -92,7 +92,7 @@ ReportError is Shown {
   fn text(self) -> LogLine {
     match self {
       :unfinished => "the planned rounds haven't all been run"
-      :unmeasurable(name) => "{name} is too fast to time within Options.max_calls, so its work may have been optimized away"
+      :unmeasurable(name) => "{name} is too fast to time within Options.max_calls, or became so after calibration, so its work may have been optimized away"
     }
   }
 }
@@ -302,7 +302,10 @@ pub fn Comparison.completed_rounds(self) -> Int {
 // There's no report before the last planned round, since stopping as soon as one candidate looks
 // ahead would name false winners.
 pub fn Comparison.report(self) -> Report fails ReportError {
-  claim succeeds == (@completed_rounds() == @planned_rounds)
+  claim succeeds
+    == (@completed_rounds() == @planned_rounds
+      and @stage is :measuring(measured)
+      and not measured.too_brief.has(true))
 
   // It's made from the measured rounds alone.
   claim if succeeds {
@@ -311,8 +314,10 @@ pub fn Comparison.report(self) -> Report fails ReportError {
   }
 
   match @stage {
-    :measuring(measured) if measured.is_finished() =>
+    :measuring(measured) if measured.is_finished() => {
+      if measured.too_brief.find(true) is some(candidate) { fail :unmeasurable(@names[candidate]) }
       report.analyze(@names, measured, @options.confidence)
+    }
     :calibrating(_) | :measuring(_) => fail :unfinished
     :unmeasurable(name) => fail :unmeasurable(name)
   }

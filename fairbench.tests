@@ -123,19 +123,89 @@ test "a candidate whose work was optimized away is named, and doesn't win" {
   expect comparison.report() fails :unmeasurable("b")
 }
 
-test "any measured readings give a report whose estimates are in order" (
+// Runs "a" and "b" with the default options and a tick of 100 ns. A call takes 100 ns, except in
+// b's measured batches, where `work` gives the time of all the calls.
+fn with_measured_work(overhead: Int, work: fn(Batch, Place) -> Int) -> Comparison {
+  var comparison = Comparison.new(["a", "b"], resolution_ns: 100)
+  _ = comparison.drive(batch => {
+    if batch.candidate == 1 and batch.place is some(place) { return overhead + work(batch, place) }
+    overhead + 100 * batch.calls
+  })
+
+  expect comparison.completed_rounds() == comparison.planned_rounds
+  comparison
+}
+
+// In that comparison, a long batch has four times this many calls.
+const short_calls = 8192
+
+test "a candidate whose work vanishes after calibration is named, and doesn't win" {
+  expect with_measured_work(each(25, 0, 1_000_000), (_, _) => 0).report() fails :unmeasurable("b")
+}
+
+test "one block that's too brief is enough to refuse a report" {
+  block = each(0, 14, 29)
+  comparison = with_measured_work(each(25, 1_000_000), (batch, place) => {
+    if place.block == block { 100 * (batch.number % 3) } else { 100 * batch.calls }
+  })
+
+  expect comparison.report() fails :unmeasurable("b")
+}
+
+test "stalls in its short batches don't hide a candidate's brief long ones" {
+  comparison =
+    with_measured_work(25, (batch, _) => if batch.calls == short_calls { 50_000 } else { 0 })
+  expect comparison.report() fails :unmeasurable("b")
+}
+
+test "a candidate that speeds up wins, as long as its work spans ten ticks" {
+  gap = each(999, 1000)
+  comparison =
+    with_measured_work(25, (batch, _) => if batch.calls == short_calls { 0 } else { gap })
+  if gap == 1000 {
+    expect comparison.report().verdict() == :winner(1)
+  } else {
+    expect comparison.report() fails :unmeasurable("b")
+  }
+}
+
+test "a stall that outweighs all the work leaves the report inconclusive" {
+  comparison = with_measured_work(25, (batch, place) => {
+    if place.block == 3 and batch.calls == short_calls { 1_000_000_000 } else { 100 * batch.calls }
+  })
+
+  found = comparison.report()
+  expect found.costs_ns[1].value == 0.0 and found.costs_ns[1].includes(100.0)
+  expect found.verdict() == :inconclusive
+}
+
+test "any measured readings are too brief, or give a report whose estimates are in order" (
   first: Nanoseconds,
   rest: List<Nanoseconds>,
   seed: Int,
   confidence: Confidence,
 ) {
+  // Generated readings are mostly tiny, so they're also tried on top of some work.
+  cost = each(0, 10)
   readings = rest + [first]
   var comparison = Comparison.new(["a", "b"], 1, Options { ..brief, seed, confidence })
-  _ = comparison.drive(batch => if batch.place is none {
-    1000 * batch.calls
-  } else {
-    readings[batch.number % readings.size]
+  var by_block = Map<(Size, Size), List<Int>>(), too_brief = List<Size>()
+  _ = comparison.drive(batch => {
+    place = batch.place else return 1000 * batch.calls
+    reading = readings[batch.number % readings.size].saturating_add(cost * batch.calls)
+    by_block.get_or_insert((batch.candidate, place.block), []).push(reading)
+    if batch.calls == 4 and reading < 10 { too_brief.push(batch.candidate) }
+    reading
   })
+
+  for (candidate, _), own in by_block {
+    if own.all(slow => own.all(fast => slow - fast < 10)) { too_brief.push(candidate) }
+  }
+
+  if too_brief.min() is some(candidate) {
+    expect comparison.report() fails :unmeasurable(name) and name == comparison.names[candidate]
+    return
+  }
 
   found = comparison.report()
   for range in found.costs_ns + [found.ratio(0, 1), found.ratio(1, 0)] {

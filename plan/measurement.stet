@@ -33,6 +33,9 @@ pub type Measurement {
   // Nanoseconds per call, by completed block and then by candidate.
   pub readonly costs: List<List<F64>>,
 
+  // For each candidate, whether its batches were too brief for the clock in any completed block.
+  pub readonly too_brief: List<Bool>,
+
   // The rounds of the present block.
   rounds: List<Round>,
 
@@ -44,15 +47,23 @@ pub type Measurement {
   claim @place.block < @plan.blocks
     or @place == Place { block: @plan.blocks, round: 0, position: 0 }
   claim @costs.size == @place.block and every row in @costs { row.size == @plan.sizes.size }
-  claim @pending.size == @plan.sizes.size
+  claim @pending.size == @plan.sizes.size and @too_brief.size == @plan.sizes.size
   claim is_tallied(@pending, @rounds, @place.round, @place.position)
 
 pub fn Measurement.new(take plan: Plan) -> Measurement {
   claim result.plan == old plan and result.has_no_readings()
 
   rounds = schedule.block(plan.sizes.size, plan.seed, 0)
+  too_brief = List.filled(plan.sizes.size, false)
   pending = List.filled(plan.sizes.size, Readings {})
-  Measurement { plan, place: Place { block: 0, round: 0, position: 0 }, costs: [], rounds, pending }
+  Measurement {
+    plan,
+    place: Place { block: 0, round: 0, position: 0 },
+    costs: [],
+    too_brief,
+    rounds,
+    pending,
+  }
 }
 
 pub fn Measurement.is_finished(self) -> Bool { @place.block == @plan.blocks }
@@ -88,6 +99,15 @@ pub fn Measurement.record(edit self, elapsed_ns: Nanoseconds) {
 
   claim identical(@costs[..old @costs.size], old @costs)
 
+  // A candidate is marked exactly when a block of its batches was too brief, and stays marked.
+  claim every candidate in 0..@plan.sizes.size {
+    if (old self).due(candidate, elapsed_ns) returns own {
+      @too_brief[candidate]
+        == ((old @too_brief)[candidate]
+          or (@place.block != old @place.block and not own.spans_ten_ticks(@plan.resolution_ns)))
+    }
+  }
+
   round = @rounds[@place.round]
   @pending[round.order[@place.position]].add(round.length, elapsed_ns)
 
@@ -113,6 +133,10 @@ pub fn Measurement.record(edit self, elapsed_ns: Nanoseconds) {
     }
 
     @costs.push(List.filled_by(candidates, i => @pending[i].cost_ns(@plan.sizes[i])))
+    @too_brief = List.filled_by(candidates, i => {
+      @too_brief[i] or not @pending[i].is_resolved(@plan.resolution_ns)
+    })
+
     @place = Place { block: @place.block + 1, round: 0, position: 0 }
     @rounds = schedule.block(candidates, @plan.seed, @place.block)
     for edit own in @pending { own.clear() }
@@ -130,6 +154,7 @@ pub fn with_reading(take measured: Measurement, elapsed_ns: Nanoseconds) -> Meas
 pub spec fn Measurement.has_no_readings(self) -> Bool {
   @place == Place { block: 0, round: 0, position: 0 }
     and @costs.size == 0
+    and not @too_brief.has(true)
     and every own in @pending { own.short.is_empty() and own.long.is_empty() }
 }
 

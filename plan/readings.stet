@@ -3,6 +3,10 @@
 import ./calibration { Nanoseconds, Sizes }
 import ./schedule { Length }
 
+// The fewest ticks in which a measured batch's work can be timed. Calibration asks for ten times
+// that, so that a candidate has room to speed up as it warms.
+pub const min_measured_ticks = 10
+
 pub data Readings { short: List<Nanoseconds> = [], long: List<Nanoseconds> = [] }
 
 pub fn Readings.add(edit self, length: Length, elapsed_ns: Nanoseconds) {
@@ -31,6 +35,28 @@ fn Readings.excess_ns(self) -> i128 {
   claim result == @long.sum() - @short.sum()
 
   @long.sum(ns => i128(ns)) - @short.sum(ns => i128(ns))
+}
+
+// Whether the batches were long enough for the clock. Behind a large overhead, the sign that they
+// weren't is that they all read alike. It doesn't judge the fitted cost, since a stall in a short
+// batch can cancel that when the batches are long enough.
+pub fn Readings.is_resolved(self, resolution_ns: Nanoseconds) -> Bool {
+  claim result == @spans_ten_ticks(resolution_ns)
+
+  least_ns = i128(resolution_ns) * min_measured_ticks
+  fastest_long = @long.min() else return false
+  slowest_long = @long.max() else return false
+  fastest = min(fastest_long, @short.min() else fastest_long)
+  slowest = max(slowest_long, @short.max() else slowest_long)
+  fastest_long >= least_ns and slowest - fastest >= least_ns
+}
+
+// Whether each long batch lasted ten ticks, and some two batches were ten ticks apart.
+pub spec fn Readings.spans_ten_ticks(self, tick: Int) -> Bool {
+  all = @short + @long
+  @long.size >= 1 and (every long in @long { long >= 10 * tick }) and any slow in all {
+    any fast in all { slow - fast >= 10 * tick }
+  }
 }
 
 pub proof fn overhead_is_ignored(bare: Readings, burdened: Readings, overhead: Int, sizes: Sizes) {
