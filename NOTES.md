@@ -15,7 +15,7 @@
 7. No reading is counted twice, or for a batch that wasn't asked for.
 
 ## Other rules
-- A cost that noise makes negative is reported as 0. If both costs of a pair are 0, their ratio is 1, with a range from 0 to infinity.
+- A cost that noise makes negative is reported as 0, unless that candidate would win a pair, and then the report is refused. If both costs of a pair are 0, their ratio is 1, with a range from 0 to infinity.
 - A candidate's ratio to itself is exactly 1.
 - A printed pair has the costlier candidate on top, with enough digits to show that a winner's range excludes 1.
 - A comparison is refused if an Int can't count its rounds.

@@ -63,7 +63,7 @@ Times are in nanoseconds, and a candidate is an index into the names.
 2. **Rounds.** A round has one batch of each of the n candidates. A block has 2n rounds, or 4n if n is odd, in shuffled order. It's a Williams design at each batch size, which balances both positions and who follows whom in a round.
 3. **Fit.** A candidate's cost in a block is the slope of time against calls, which leaves out fixed overhead.
 4. **Ranges.** Each block is one sample. Costs get Student's t intervals, and ratios get Fieller's, paired by block. Both are corrected for how many there are (Bonferroni), and widened by a tick for each reading.
-5. **The clock again,** since a candidate's work can vanish after calibration. There's no report if one of its long batches took under 10 ticks, or if all its batches in some block were less than 10 ticks apart. Every planned round is still run first.
+5. **The clock again,** since a candidate's work can vanish after calibration. There's no report if one of its long batches took under 10 ticks, or if all its batches in some block were less than 10 ticks apart. Nor is there one if it would beat another candidate, though on average its long batches didn't outlast its short ones by 10 ticks. Every planned round is still run first.
 
 The ranges assume that blocks are roughly independent and normal, and they describe this run. They can't see a bias that lasts throughout it, such as code layout. Your own loop counts as part of a call. If a result is inconclusive, run one longer comparison, since repeating until there's a winner will find false ones.
 

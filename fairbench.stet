@@ -302,10 +302,26 @@ pub fn Comparison.completed_rounds(self) -> Int {
 // There's no report before the last planned round, since stopping as soon as one candidate looks
 // ahead would name false winners.
 pub fn Comparison.report(self) -> Report fails ReportError {
-  claim succeeds
-    == (@completed_rounds() == @planned_rounds
-      and @stage is :measuring(measured)
-      and not measured.too_brief.has(true))
+  // It's refused only while rounds remain, or if the clock couldn't time a candidate.
+  claim if @stage is :measuring(measured) and @completed_rounds() == @planned_rounds {
+    succeeds
+      == (not measured.too_brief.has(true)
+        and untimed_winner(report.analyze(@names, measured, @options.confidence), measured.plan)
+          is none)
+  } else {
+    fails
+  }
+
+  // Nothing is ever called faster at no cost at all.
+  claim if succeeds {
+    every first in 0..@names.size {
+      every second in 0..@names.size {
+        if result.verdict_between(first, second) is :winner(named) {
+          result.costs_ns[named].value > 0.0
+        }
+      }
+    }
+  }
 
   // It's made from the measured rounds alone.
   claim if succeeds {
@@ -316,9 +332,51 @@ pub fn Comparison.report(self) -> Report fails ReportError {
   match @stage {
     :measuring(measured) if measured.is_finished() => {
       if measured.too_brief.find(true) is some(candidate) { fail :unmeasurable(@names[candidate]) }
-      report.analyze(@names, measured, @options.confidence)
+      found = report.analyze(@names, measured, @options.confidence)
+      if untimed_winner(found, measured.plan) is some(named) { fail :unmeasurable(@names[named]) }
+      found
     }
     :calibrating(_) | :measuring(_) => fail :unfinished
     :unmeasurable(name) => fail :unmeasurable(name)
+  }
+}
+
+// Finds a candidate that beats another with a cost that's too small for the clock. That's how work
+// that has vanished looks, if a noisy overhead keeps its batches from reading alike.
+fn untimed_winner(found: Report, plan: Plan) -> Size? {
+  proved require found.names.size == plan.sizes.size
+
+  claim if result is some(named) {
+    named < found.names.size and not is_timed(found, plan, named) and wins_a_pair(found, named)
+  } else {
+    every candidate in 0..found.names.size {
+      is_timed(found, plan, candidate) or not wins_a_pair(found, candidate)
+    }
+  }
+
+  for candidate in 0..found.names.size {
+    if found.costs_ns[candidate].value >= plan.least_cost_ns(candidate) { continue }
+    for other in 0..found.names.size {
+      if found.verdict_between(candidate, other) == :winner(candidate)
+          or found.verdict_between(other, candidate) == :winner(candidate) {
+        return candidate
+      }
+    }
+  }
+
+  none
+}
+
+// Whether the candidate's cost puts its long batches ten ticks beyond its short ones.
+spec fn is_timed(found: Report, plan: Plan, candidate: Size) -> Bool {
+  found.costs_ns.get(candidate) is some(cost)
+    and plan.sizes.get(candidate) is some(sizes)
+    and cost.value >= 10.0 * F64(plan.resolution_ns) / F64(sizes.long - sizes.short)
+}
+
+spec fn wins_a_pair(found: Report, candidate: Size) -> Bool {
+  candidate < found.names.size and any other in 0..found.names.size {
+    found.verdict_between(candidate, other) == :winner(candidate)
+      or found.verdict_between(other, candidate) == :winner(candidate)
   }
 }

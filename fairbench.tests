@@ -158,6 +158,19 @@ test "stalls in its short batches don't hide a candidate's brief long ones" {
   expect comparison.report() fails :unmeasurable("b")
 }
 
+// Its overhead varies by 50 ticks within each block, and its work takes 9 ticks or none.
+test "a noisy overhead doesn't let a candidate win with work that the clock can't time" {
+  gap = each(0, 900)
+  var turns = Map<Int, Int>()
+  comparison = with_measured_work(50_000, (batch, _) => {
+    turns.increment(batch.calls)
+    noise = 5000 * (turns[batch.calls] % 2)
+    if batch.calls == short_calls { noise } else { noise + gap }
+  })
+
+  expect comparison.report() fails :unmeasurable("b")
+}
+
 test "a candidate that speeds up wins, as long as its work spans ten ticks" {
   gap = each(999, 1000)
   comparison =
@@ -177,6 +190,18 @@ test "a stall that outweighs all the work leaves the report inconclusive" {
   found = comparison.report()
   expect found.costs_ns[1].value == 0.0 and found.costs_ns[1].includes(100.0)
   expect found.verdict() == :inconclusive
+}
+
+// The costs of those two blocks cancel, and are so large that an F64 loses the work beside them.
+test "a candidate doesn't win with a cost that was rounded away" {
+  var comparison = Comparison.new(["a", "b"], 1, Options { ..brief, blocks: 2, confidence: 5e-324 })
+  _ = comparison.drive(batch => {
+    place = batch.place else return 1000 * batch.calls
+    if batch.candidate == 0 { return batch.calls << 58 }
+    10 * batch.calls + if batch.calls == [1, 4][place.block] { 1 << 62 } else { 0 }
+  })
+
+  expect comparison.report() fails :unmeasurable("b")
 }
 
 test "any measured readings are too brief, or give a report whose estimates are in order" (
@@ -200,6 +225,13 @@ test "any measured readings are too brief, or give a report whose estimates are 
 
   for (candidate, _), own in by_block {
     if own.all(slow => own.all(fast => slow - fast < 10)) { too_brief.push(candidate) }
+  }
+
+  // At a winner's estimated cost, the three extra calls of a long batch have to take ten ticks.
+  :measuring(measured) = comparison.stage else panic("calibration settles on 1 and 4 calls")
+  unchecked = report.analyze(comparison.names, measured, confidence)
+  if too_brief.is_empty() and unchecked.verdict() is :winner(ahead) {
+    if unchecked.costs_ns[ahead].value < 10.0 / 3.0 { too_brief.push(ahead) }
   }
 
   if too_brief.min() is some(candidate) {

@@ -21,6 +21,16 @@ pub fn Plan.clock_error_ns(self, candidate: Size) -> F64 {
   2.0 * F64(@resolution_ns) / F64(sizes.long - sizes.short)
 }
 
+// The least cost that a candidate's batch sizes let the clock measure.
+pub fn Plan.least_cost_ns(self, candidate: Size) -> F64 {
+  require candidate < @sizes.size
+
+  claim if @resolution_ns >= 1 { result > 0.0 }
+
+  sizes = @sizes[candidate]
+  F64(readings.min_measured_ticks) * F64(@resolution_ns) / F64(sizes.long - sizes.short)
+}
+
 // Each counts from 0, within the one before it.
 pub data Place { block: Size, round: Size, position: Size }
 
