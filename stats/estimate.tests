@@ -39,6 +39,18 @@ test "two costs that are lost in noise may have any ratio" {
   expect ratio(lost, lost, 3.0) == Estimate { value: 1.0, low: 0.0, high: F64.infinity() }
 }
 
+test "a negative cost counts as 0, and its whole margin lies above that" {
+  lost = Series { costs: [-3.0, -3.0], clock_error: 0.5 }
+  expect cost(lost, 3.0).is_about(0.0, 0.0, 0.5)
+  expect ratio(lost, exact([10.0, 10.0]), 3.0).is_about(0.0, 0.0, 0.05)
+}
+
+// The simulated machines are judged by `includes`.
+test "a range includes its ends, and nothing beyond them" {
+  range = Estimate { value: 2.0, low: 1.0, high: 3.0 }
+  expect [0.999, 1.0, 2.0, 3.0, 3.001].filter(number => range.includes(number)) == [1.0, 2.0, 3.0]
+}
+
 test "every estimate is in order, and none is negative" (
   first: [(i16, i16); 2],
   rest: List<(i16, i16)>,

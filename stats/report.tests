@@ -64,6 +64,16 @@ test "a report prints each cost, each pair and the verdict" {
   expect "{report_of([[9, 5], [9, 5]])}".ends_with("\nFastest: c1")
 }
 
+test "a printed pair names the cheaper candidate, whichever comes first" {
+  expect "{report_of([[100, 200], [100, 200]])}".lines()[2..]
+    == ["c1 / c0: 2.000 (2.000 to 2.000), c0 is faster", "Fastest: c0"]
+  expect "{report_of([[200, 100], [200, 100]])}".lines()[2..]
+    == ["c0 / c1: 2.000 (2.000 to 2.000), c1 is faster", "Fastest: c1"]
+}
+
+expect cost_text(Estimate { value: 1e6, low: 1e3, high: 1e9 })
+  == "1.00 ms per call (1.00 us to 1.00 s)"
+
 test "a narrow win is printed with enough digits to show it" {
   expect ratio_text(Estimate { value: 1.01, low: 1.00002, high: 1.02 })
     == "1.01000 (1.00002 to 1.02000)"
