@@ -312,6 +312,20 @@ pub fn Comparison.report(self) -> Report fails ReportError {
     fails
   }
 
+  // The error names the candidate that's at fault.
+  claim if @stage is :unmeasurable(stopped) { fails :unmeasurable(name) and name == stopped }
+  claim if @stage is :measuring(measured) and fails :unmeasurable(name) {
+    any candidate, own_name in @names {
+      own_name == name
+        and (measured.too_brief[candidate]
+          or not is_timed(
+            report.analyze(@names, measured, @options.confidence),
+            measured.plan,
+            candidate,
+          ))
+    }
+  }
+
   // Nothing is ever called faster at no cost at all.
   claim if succeeds {
     every first in 0..@names.size {

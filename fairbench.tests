@@ -51,6 +51,7 @@ test "a comparison that makes no sense is refused" {
   expect Comparison.new([], 1) fails :too_few_candidates
   expect Comparison.new(["a"], 1) fails :too_few_candidates
   expect Comparison.new(["a", "b", "a"], 1) fails :duplicate_name("a")
+  expect Comparison.new(["a", "b", "b", "c"], 1) fails :duplicate_name("b")
   expect Comparison.new(List.filled_by(64, i => "{i}"), 1, Options {
     blocks: 1 << 56,
   }) fails :too_many_rounds
@@ -141,6 +142,19 @@ const short_calls = 8192
 
 test "a candidate whose work vanishes after calibration is named, and doesn't win" {
   expect with_measured_work(each(25, 0, 1_000_000), (_, _) => 0).report() fails :unmeasurable("b")
+}
+
+test "of several candidates, the error names the one whose work vanished" {
+  names: List<Text> = ["a", "b", "c", "d"]
+  idle = each(0..4)
+  passes_calibration = each(false, true)
+  var comparison = Comparison.new(names, 1, brief)
+  _ = comparison.drive(batch => {
+    does_work = batch.candidate != idle or (passes_calibration and batch.place is none)
+    if does_work { 25 + 10 * batch.calls } else { 25 }
+  })
+
+  expect comparison.report() fails :unmeasurable(name) and name == names[idle]
 }
 
 test "one block that's too brief is enough to refuse a report" {
