@@ -122,16 +122,13 @@ pub fn Measurement.record(edit self, elapsed_ns: Nanoseconds) {
   @pending[round.order[@place.position]].add(round.length, elapsed_ns)
 
   candidates = @plan.sizes.size
-  prove is_tallied(@pending, @rounds, @place.round, @place.position + 1) by {
-    turn_is_counted(@rounds, @place.round, @place.position, candidates)
-  }
+  prove is_tallied(@pending, @rounds, @place.round, @place.position + 1)
 
   if @place.position + 1 < candidates {
     @place.position += 1
   } else if @place.round + 1 < @rounds.size {
     prove is_tallied(@pending, @rounds, @place.round + 1, 0) by {
       round_ends(@rounds, @place.round, candidates)
-      round_starts(@rounds, @place.round + 1)
     }
 
     @place = Place { block: @place.block, round: @place.round + 1, position: 0 }

@@ -65,22 +65,9 @@ pub proof fn overhead_is_ignored(bare: Readings, burdened: Readings, overhead: I
   require is_raised(burdened.long, bare.long, overhead)
 
   claim identical(burdened.cost_ns(sizes), bare.cost_ns(sizes))
-
-  raised_sum(burdened.short, bare.short, overhead)
-  raised_sum(burdened.long, bare.long, overhead)
 }
 
 // Whether `raised` is `bare` with `overhead` added to each reading.
 pub spec fn is_raised(raised: [Nanoseconds], bare: [Nanoseconds], overhead: Int) -> Bool {
   raised.size == bare.size and every i, ns in bare { raised[i] == ns + overhead }
-}
-
-proof fn raised_sum(raised: [Nanoseconds], bare: [Nanoseconds], overhead: Int) {
-  require is_raised(raised, bare, overhead)
-
-  claim raised.sum() == bare.sum() + overhead * bare.size
-
-  if bare.size > 0 {
-    raised_sum(raised[..bare.size - 1], bare[..bare.size - 1], overhead)
-  }
 }

@@ -20,30 +20,6 @@ spec fn is_tallied(pending: [Readings], rounds: [Round], round: Int, done: Int) 
   }
 }
 
-proof fn round_starts(rounds: [Round], round: Int) {
-  require 0 <= round < rounds.size
-
-  claim every candidate: Size {
-    every length: Length {
-      turns_taken(rounds, round, 0, candidate, length)
-        == schedule.rounds_of(rounds[..round], length)
-    }
-  }
-}
-
-proof fn turn_is_counted(rounds: [Round], round: Int, position: Int, candidates: Size) {
-  require 0 <= round < rounds.size and 0 <= position < candidates
-  require schedule.is_lineup(rounds[round].order, candidates)
-
-  claim every candidate in 0..candidates {
-    every length: Length {
-      turns_taken(rounds, round, position + 1, candidate, length)
-        == turns_taken(rounds, round, position, candidate, length)
-          + Int(rounds[round].length == length and rounds[round].order[position] == candidate)
-    }
-  }
-}
-
 proof fn round_ends(rounds: [Round], round: Int, candidates: Size) {
   require 0 <= round < rounds.size and schedule.is_lineup(rounds[round].order, candidates)
 
