@@ -314,6 +314,7 @@ pub fn Comparison.report(self) -> Report fails ReportError {
 
   // The error names the candidate that's at fault.
   claim if @stage is :unmeasurable(stopped) { fails :unmeasurable(name) and name == stopped }
+  claim if fails :unfinished { @completed_rounds() != @planned_rounds }
   claim if @stage is :measuring(measured) and fails :unmeasurable(name) {
     any candidate, own_name in @names {
       own_name == name
