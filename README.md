@@ -70,9 +70,20 @@ The ranges assume that blocks are roughly independent and normal, and they descr
 ## What's proved
 - Within a completed block, every candidate has had every position equally often. Each round has each candidate once, and no turn is skipped or repeated.
 - Calibration readings never enter the estimate: the measured rounds start with no readings, and the report is made from those rounds alone. Calibration does choose the batch sizes.
-- No winner is named while the ratio's interval includes 1. One is named whenever it lies wholly to one side, and it's the one that the interval favors. An overall winner beats every other candidate.
+- No winner is named while the ratio's interval includes 1. A report names one whenever it lies wholly to one side, and it's the one that the interval favors. An overall winner beats every other candidate.
 - No reading changes the planned number of rounds or their order, and there's no report until all are done.
 - A reading is taken exactly when it's for the requested batch and isn't negative, and only once. One that's refused changes nothing.
-- Calibration only accepts sizes that passed the test in step 1. That each candidate is then measured at its own sizes is only tested.
+- Calibration accepts sizes exactly when they pass the test in step 1, on that candidate's own readings. Each candidate is then measured at its own sizes, and no batch has more than `max_calls`.
+- A finished comparison has a report exactly when it passes step 5, and otherwise its error names a candidate that the clock couldn't time. So no winner has a cost of 0. This is checked on every call of `report()`: batches that became too brief are still run, but never reported.
+- A measured reading counts once, for the candidate and the size that were asked for. A block's cost is fitted from equally many short and long batches, so adding the same overhead to each leaves it exactly the same.
+- Each range is made from its own candidates' block costs and clock errors. With n candidates, the risk is split among n costs or n(n - 1)/2 pairs, and there's one degree of freedom fewer than there are blocks.
 
-The proofs cover calls that return. The arithmetic of the fit and the intervals, the balance of who follows whom, and the printed text are only tested. The tests use reference values, and simulated machines with jitter, warm-up, drift, stalls, a coarse clock and cold caches. The ranges of the resolution, the options and a candidate's index are checked at run time, and breaking one panics.
+The proofs cover calls that return. They stop at the formulas: they say what goes into the fit and the intervals, and not that the numbers that come out are right.
+
+## What's only tested
+- The arithmetic of the fit, of Student's t and of the intervals. Tests use reference values, and a plain model that works out whole reports from the raw readings, for 2 to 6 candidates and 2 to 30 blocks.
+- That the ranges hold as often as they say, on simulated machines with jitter, warm-up, drift, stalls, a coarse clock and cold caches.
+- That a pair gets the same verdict in either order, and the balance of who follows whom.
+- The default options, which comparisons `new` refuses, and the printed text, including which name it prints as the winner.
+
+The ranges of the resolution, the options and a candidate's index are checked at run time, and breaking one panics. Nothing checks the tick that you state. And if the overhead varies by far more than 10 ticks, work that vanished after calibration can get past step 5, and win with a cost that's only noise.
