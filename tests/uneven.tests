@@ -1,0 +1,40 @@
+// Compares candidates whose calls don't all cost the same, such as a writer that flushes now and
+// then. The cost to be found is the mean.
+
+import fairbench { Comparison, Options, Report }
+
+const tick = 100
+const overhead_ns = 25
+
+// Every call takes `call_ns`, and every `period`th one flushes too.
+data Writer { call_ns: Int, flush_ns: Int, period: Int, calls_made: Int = 0 }
+
+fn Writer.mean_ns(self) -> F64 { F64(@call_ns) + F64(@flush_ns) / F64(@period) }
+
+fn Writer.time(edit self, calls: Int) -> Int {
+  flushes = (@calls_made + calls) / @period - @calls_made / @period
+  @calls_made += calls
+  calls * @call_ns + flushes * @flush_ns
+}
+
+// The writer is candidate 0. Each call of the others takes exactly its mean.
+fn against_its_equals(take writer: Writer, count: Size, seed: Int) -> Report {
+  var comparison = Comparison.new(List.filled_by(count, i => "{i}"), tick, Options { seed })
+  while comparison.next() is some(batch) {
+    work_ns = if batch.candidate == 0 {
+      writer.time(batch.calls)
+    } else {
+      batch.calls * writer.call_ns + batch.calls * writer.flush_ns / writer.period
+    }
+
+    comparison.record(batch, overhead_ns + work_ns)
+  }
+
+  comparison.report()
+}
+
+test "a writer that flushes every tenth call doesn't lose to its equal" {
+  report = against_its_equals(Writer { call_ns: 1000, flush_ns: 5_000_000, period: 10 }, 2, 0)
+  expect report.verdict() == :inconclusive
+  expect report.costs_ns[0].includes(501_000.0)
+}
