@@ -38,3 +38,21 @@ test "a writer that flushes every tenth call doesn't lose to its equal" {
   expect report.verdict() == :inconclusive
   expect report.costs_ns[0].includes(501_000.0)
 }
+
+// At 95%, 2 of 40 comparisons are expected to miss. More than 8 should happen once in 7,000 tries.
+const runs = 40
+const allowed_misses = 8
+
+test "the ranges hold whatever the period of a candidate's slow calls" {
+  set_time_limit(120s)
+  count = each(2, 3)
+  period = each(List.filled_by(49, i => i + 2) + [60, 64, 80, 100, 160, 640, 1000, 1024, 10_000])
+  writer = Writer { call_ns: 1000, flush_ns: 5_000_000, period }
+  reports = List.filled_by(runs, seed => {
+    against_its_equals(Writer { ..writer, calls_made: 37 * seed }, count, seed)
+  })
+
+  expect reports.count(report => not report.costs_ns[0].includes(writer.mean_ns()))
+    <= allowed_misses
+  expect reports.count(report => report.verdict_between(0, 1) is :winner(_)) <= allowed_misses
+}
