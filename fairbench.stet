@@ -48,7 +48,7 @@ pub data Options {
   // The most calls that a batch may have.
   max_calls: CallLimit = 1 << 40,
 
-  // Decides the order of the rounds within each block.
+  // Decides the order of the rounds within each block, and their extra calls.
   seed: Int = 0,
 }
 
@@ -133,6 +133,7 @@ pub type Comparison {
       and measured.plan.blocks == @options.blocks
       and measured.plan.seed == @options.seed
       and measured.plan.resolution_ns == @resolution_ns
+      and measured.plan.max_calls == @options.max_calls
   }
   claim every sizes in @stage.calibrated_sizes() { sizes.long <= @options.max_calls }
 
@@ -170,11 +171,12 @@ pub fn Comparison.next(self) -> Batch? {
       and round.order.get(place.position) == batch.candidate
   }
 
-  // A candidate is measured at its own calibrated sizes.
+  // A candidate is measured at its own calibrated sizes, plus the round's extra calls.
   claim if result is some(batch) and batch.place is some(place) {
     schedule.block(@names.size, @options.seed, place.block).get(place.round) is some(round)
       and @stage.calibrated_sizes().get(batch.candidate) is some(sizes)
-      and batch.calls == if round.length is :short { sizes.short } else { sizes.long }
+      and batch.calls - round.extra_calls(min(sizes.short, @options.max_calls - sizes.long))
+        == if round.length is :short { sizes.short } else { sizes.long }
   }
 
   // Calibration runs the first candidate that has no sizes yet.
@@ -283,6 +285,7 @@ fn Comparison.stage_after(self, take settled: List<Sizes>) -> Stage {
     blocks: @options.blocks,
     seed: @options.seed,
     resolution_ns: @resolution_ns,
+    max_calls: @options.max_calls,
   }
 
   :measuring(Measurement.new(plan))

@@ -32,13 +32,14 @@ test "the default options are those in the README" {
   }
 }
 
-// The first sizes are 1 and 4 calls, so they're far enough apart once 3 calls take the target.
+// The first sizes are 1 and 4 calls, so they're far enough apart once 3 calls take the target. A
+// measured batch gets up to a short batch of extra calls.
 test "by default, a long batch outlasts a short one by 2 ms and by 100 ticks" {
   (tick, cost, expected_calls) = each(
-    (1, 666_667, [1, 4]),
-    (1, 666_666, [2, 8]),
-    (30_000, 1_000_000, [1, 4]),
-    (30_000, 999_999, [2, 8]),
+    (1, 666_667, [1, 2, 4, 5]),
+    (1, 666_666, [2, 3, 4, 8, 9, 10]),
+    (30_000, 1_000_000, [1, 2, 4, 5]),
+    (30_000, 999_999, [2, 3, 4, 8, 9, 10]),
   )
 
   var comparison = Comparison.new(["a", "b"], tick)
@@ -117,6 +118,21 @@ test "measured batches span many ticks of a coarse clock" {
   expect comparison.report().ratio(0, 1).includes(3.0 / 800.0)
 }
 
+test "extra calls stop at the limit" {
+  max_calls = each(400, 401, 402)
+  var comparison = Comparison.new(["a", "b"], 1, Options { ..brief, blocks: 30, max_calls })
+  batches = comparison.drive(batch => 10 * batch.calls)
+  expect batches.map(batch => batch.calls).max() == max_calls
+  expect comparison.report().costs_ns.map(cost => cost.value) == [10.0, 10.0]
+}
+
+test "the largest batches have room for their extra calls" {
+  var comparison = Comparison.new(["a", "b"], 1, Options { ..brief, max_calls: Int.max_value() })
+  batches = comparison.drive(batch => batch.calls >> 50)
+  expect batches.any(batch => batch.place is not none and batch.calls > 1 << 62)
+  expect comparison.report().verdict() == :inconclusive
+}
+
 test "a candidate whose work was optimized away is named, and doesn't win" {
   var comparison = two_candidates()
   batches = comparison.drive(batch => 25 + batch.calls * [10, 0][batch.candidate])
@@ -137,8 +153,8 @@ fn with_measured_work(overhead: Int, work: fn(Batch, Place) -> Int) -> Compariso
   comparison
 }
 
-// In that comparison, a long batch has four times this many calls.
-const short_calls = 8192
+// In that comparison, calibration settles on 8192 calls, and four times as many.
+fn is_short(batch: Batch) -> Bool { batch.calls < 4 * 8192 }
 
 test "a candidate whose work vanishes after calibration is named, and doesn't win" {
   expect with_measured_work(each(25, 0, 1_000_000), (_, _) => 0).report() fails :unmeasurable("b")
@@ -167,19 +183,18 @@ test "one block that's too brief is enough to refuse a report" {
 }
 
 test "stalls in its short batches don't hide a candidate's brief long ones" {
-  comparison =
-    with_measured_work(25, (batch, _) => if batch.calls == short_calls { 50_000 } else { 0 })
+  comparison = with_measured_work(25, (batch, _) => if is_short(batch) { 50_000 } else { 0 })
   expect comparison.report() fails :unmeasurable("b")
 }
 
 // Its overhead varies by 50 ticks within each block, and its work takes 9 ticks or none.
 test "a noisy overhead doesn't let a candidate win with work that the clock can't time" {
   gap = each(0, 900)
-  var turns = Map<Int, Int>()
+  var turns = Map<Bool, Int>()
   comparison = with_measured_work(50_000, (batch, _) => {
-    turns.increment(batch.calls)
-    noise = 5000 * (turns[batch.calls] % 2)
-    if batch.calls == short_calls { noise } else { noise + gap }
+    turns.increment(is_short(batch))
+    noise = 5000 * (turns[is_short(batch)] % 2)
+    if is_short(batch) { noise } else { noise + gap }
   })
 
   expect comparison.report() fails :unmeasurable("b")
@@ -187,8 +202,7 @@ test "a noisy overhead doesn't let a candidate win with work that the clock can'
 
 test "a candidate that speeds up wins, as long as its work spans ten ticks" {
   gap = each(999, 1000)
-  comparison =
-    with_measured_work(25, (batch, _) => if batch.calls == short_calls { 0 } else { gap })
+  comparison = with_measured_work(25, (batch, _) => if is_short(batch) { 0 } else { gap })
   if gap == 1000 {
     expect comparison.report().verdict() == :winner(1)
   } else {
@@ -198,7 +212,7 @@ test "a candidate that speeds up wins, as long as its work spans ten ticks" {
 
 test "a stall that outweighs all the work leaves the report inconclusive" {
   comparison = with_measured_work(25, (batch, place) => {
-    if place.block == 3 and batch.calls == short_calls { 1_000_000_000 } else { 100 * batch.calls }
+    if place.block == 3 and is_short(batch) { 1_000_000_000 } else { 100 * batch.calls }
   })
 
   found = comparison.report()
@@ -212,7 +226,7 @@ test "a candidate doesn't win with a cost that was rounded away" {
   _ = comparison.drive(batch => {
     place = batch.place else return 1000 * batch.calls
     if batch.candidate == 0 { return batch.calls << 58 }
-    10 * batch.calls + if batch.calls == [1, 4][place.block] { 1 << 62 } else { 0 }
+    10 * batch.calls + if (batch.calls < 4) == (place.block == 0) { 1 << 62 } else { 0 }
   })
 
   expect comparison.report() fails :unmeasurable("b")
@@ -233,7 +247,7 @@ test "any measured readings are too brief, or give a report whose estimates are 
     place = batch.place else return 1000 * batch.calls
     reading = readings[batch.number % readings.size].saturating_add(cost * batch.calls)
     by_block.get_or_insert((batch.candidate, place.block), []).push(reading)
-    if batch.calls == 4 and reading < 10 { too_brief.push(batch.candidate) }
+    if batch.calls >= 4 and reading < 10 { too_brief.push(batch.candidate) }
     reading
   })
 

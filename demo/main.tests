@@ -16,9 +16,15 @@ test "the demo runs every round and prints a report" {
   code = with Console = edit stdout, Log = FakeLog.new(), FineClock = SteppingClock {} { main() }
   expect code == 0
 
-  // A short and a long batch find 3 numbers, and each method runs 5 + 180 such pairs.
+  // The same readings bring the same batches, and each finds the even numbers below its calls.
+  var comparison = Comparison.new(["a", "b", "c"], resolution_ns: 100), found = 0
+  while comparison.next() is some(batch) {
+    found += batch.calls.ceil_div(2)
+    comparison.record(batch, [1_000_000, 4_000_000][batch.number % 2])
+  }
+
   output = stdout.out.utf8_lossy()
-  expect output.starts_with("360 rounds, 1665 numbers found\nscan: ")
+  expect output.starts_with("360 rounds, {found} numbers found\nscan: ")
   expect output.ends_with("The evidence is insufficient to name the fastest.\n")
 }
 

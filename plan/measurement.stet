@@ -2,15 +2,28 @@
 //
 // Batch sizes are all that it's given from calibration.
 
-import ./calibration { Nanoseconds, Sizes }
+import ./calibration { CallLimit, Nanoseconds, Sizes }
 import ./readings { Readings }
 import ./schedule { Length, Round }
 
 part tally
 
 // Which batches will run, and on what clock. It's fixed before the first of them.
-pub data Plan { sizes: List<Sizes>, blocks: Size, seed: Int, resolution_ns: Nanoseconds }
-  where sizes.size >= 2
+pub data Plan {
+  sizes: List<Sizes>,
+  blocks: Size,
+  seed: Int,
+  resolution_ns: Nanoseconds,
+  max_calls: CallLimit,
+} where sizes.size >= 2 and sizes.all(own => own.long <= max_calls)
+
+// A batch has its calibrated size, and up to a short batch more, as far as the limit allows.
+fn Plan.calls(self, candidate: Size, round: Round) -> Int {
+  require candidate < @sizes.size
+
+  sizes = @sizes[candidate]
+  sizes.calls(round.length) + round.extra_calls(min(sizes.short, @max_calls - sizes.long))
+}
 
 // The most that the clock's ticks can move a fitted cost: a tick on every long batch, and a tick
 // the other way on every short one.
@@ -85,7 +98,7 @@ pub fn Measurement.next(self) -> Turn? {
   if @is_finished() { return none }
   round = @rounds[@place.round]
   candidate = round.order[@place.position]
-  Turn { candidate, calls: @plan.sizes[candidate].calls(round.length) }
+  Turn { candidate, calls: @plan.calls(candidate, round) }
 }
 
 // Takes the reading for the turn that `next` returns.
@@ -184,7 +197,8 @@ pub spec fn Plan.asks_for(self, turn: Turn, place: Place) -> Bool {
   schedule.block(@sizes.size, @seed, place.block).get(place.round) is some(round)
     and round.order.get(place.position) == turn.candidate
     and @sizes.get(turn.candidate) is some(sizes)
-    and turn.calls == sizes.calls(round.length)
+    and turn.calls
+      == sizes.calls(round.length) + round.extra_calls(min(sizes.short, @max_calls - sizes.long))
 }
 
 // Whether `after` is the very next place, so that none was skipped or repeated.

@@ -4,6 +4,7 @@ fn plan_for(candidates: Size, seed: Int) -> Plan {
     blocks: 3,
     seed,
     resolution_ns: 1,
+    max_calls: 1000,
   }
 }
 

@@ -21,7 +21,8 @@ pub fn Readings.clear(edit self) {
   @long.clear()
 }
 
-// The least-squares slope of time against calls. The line's intercept is the fixed overhead.
+// The slope of time against calls, from the mean short batch to the mean long one. Both have the
+// same overhead and the same extra calls, so those cancel.
 pub fn Readings.cost_ns(self, sizes: Sizes) -> F64 {
   // Otherwise the overhead wouldn't cancel.
   proved require @short.size == @long.size and @long.size >= 1

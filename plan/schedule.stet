@@ -3,13 +3,22 @@
 // A round runs each candidate once. A block is a Williams design: a set of rounds in which each
 // candidate takes each position, and directly follows each other candidate, equally often. The
 // block holds that design twice, once in short batches and once in long ones.
+//
+// Each round also gets a random number of extra calls. If every block had the same number of calls,
+// a candidate's periodic work, such as a flush on every tenth call, could fall on the same calls of
+// every block, and so favor its short batches or its long ones throughout.
 
 import random
 
 pub type CandidateCount = Size where it >= 2
 pub type Length = short | long
+pub type ExtraCalls = Int where 0 <= it < Int.max_value()
 
-pub data Round { length: Length, order: List<Size> }
+// `draw` is a random number, which decides the round's extra calls.
+pub data Round { length: Length, order: List<Size>, draw: Size = 0 }
+
+// How many calls, from 0 to `most`, are added to a batch in this round.
+pub fn Round.extra_calls(self, most: ExtraCalls) -> Int { @draw % (most + 1) }
 
 // Returns the rounds of the block at `index`.
 pub fn block(candidates: CandidateCount, seed: Int, index: Int) -> List<Round> {
@@ -18,14 +27,49 @@ pub fn block(candidates: CandidateCount, seed: Int, index: Int) -> List<Round> {
   claim is_balanced(result, candidates)
   claim every length: Length { 2 * rounds_of(result, length) == result.size }
 
-  var rounds = design(candidates, :short) + design(candidates, :long)
+  // Short batches get as many extra calls as long ones, so those cancel as an overhead does.
+  claim every most: ExtraCalls {
+    all_extra_calls(result, :short, most) == all_extra_calls(result, :long, most)
+  }
+
+  var rng = random.stream(seed, index)
+  draws = List.filled_by(rounds_per_block(candidates) / 2, _ => Size(rng.below(1 << 56)))
+  var rounds = drawn_design(candidates, :short, draws) + drawn_design(candidates, :long, draws)
   spec unshuffled = rounds
   prove is_balanced(unshuffled, candidates)
 
   // In a fixed order, periodic noise could fall on the same candidate in every block.
-  var rng = random.stream(seed, index)
   rng.shuffle(edit rounds)
   rounds
+}
+
+// The design, with one of `draws` for each round.
+fn drawn_design(candidates: CandidateCount, length: Length, draws: [Size]) -> List<Round> {
+  proved require 2 * draws.size == rounds_per_block(candidates)
+
+  claim result.size == draws.size
+  claim every round in result {
+    round.length == length and is_lineup(round.order, candidates)
+  }
+
+  claim every candidate in 0..candidates {
+    every position in 0..candidates {
+      every other: Length {
+        appearances(result, candidate, position, other)
+          == if other == length { squares(candidates) } else { 0 }
+      }
+    }
+  }
+
+  claim every most: ExtraCalls {
+    every other: Length {
+      all_extra_calls(result, other, most)
+        == if other == length { draws.sum(draw => draw % (most + 1)) } else { 0 }
+    }
+  }
+
+  rounds = design(candidates, length)
+  List.filled_by(rounds.size, i => Round { ..rounds[i], draw: draws[i] })
 }
 
 pub fn rounds_per_block(candidates: CandidateCount) -> Int {
@@ -123,6 +167,10 @@ spec fn squares(candidates: Int) -> Int {
 
 pub spec fn rounds_of(rounds: [Round], length: Length) -> Int {
   rounds.count(round => round.length == length)
+}
+
+spec fn all_extra_calls(rounds: [Round], length: Length, most: ExtraCalls) -> Int {
+  rounds.sum(round => if round.length == length { round.extra_calls(most) } else { 0 })
 }
 
 pub spec fn appearances(rounds: [Round], candidate: Int, position: Int, length: Length) -> Int {

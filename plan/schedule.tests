@@ -26,7 +26,17 @@ test "within rounds, each candidate follows each other one equally often" {
   expect Set.of(counts.values()).size == 1
 }
 
+test "a block has the same extra calls in its short rounds as in its long ones" (seed: Int) {
+  rounds = block(each(2..6), seed, 0)
+  most = each(0, 1, 1000)
+  extras = Length.all.map(length => {
+    rounds.filter(round => round.length == length).map(round => round.extra_calls(most)).sorted()
+  })
+
+  expect extras[0] == extras[1] and extras[0].all(extra => 0 <= extra <= most)
+}
+
 test "the order changes with the block and with the seed" {
-  expect block(4, 1, 0) != block(4, 1, 1)
-  expect block(4, 1, 0) != block(4, 2, 0)
+  other = each(block(4, 1, 1), block(4, 2, 0))
+  expect block(4, 1, 0).map(round => round.order) != other.map(round => round.order)
 }

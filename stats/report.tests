@@ -4,8 +4,14 @@ import ../plan/calibration { Sizes }
 fn report_of(blocks: [List<Int>], confidence: Confidence = 0.95) -> Report {
   names = List.filled_by(blocks[0].size, i => "c{i}")
   sizes = List.filled(names.size, Sizes { short: 1000, long: 3000 })
-  var measured =
-    Measurement.new(measurement.Plan { sizes, blocks: blocks.size, seed: 0, resolution_ns: 1 })
+  var measured = Measurement.new(measurement.Plan {
+    sizes,
+    blocks: blocks.size,
+    seed: 0,
+    resolution_ns: 1,
+    max_calls: 4000,
+  })
+
   while measured.next() is some(turn) {
     measured.record(turn.calls * blocks[measured.place.block][turn.candidate])
   }

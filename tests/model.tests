@@ -16,18 +16,22 @@ fn covariance(xs: [F64], ys: [F64]) -> F64 {
   List.filled_by(xs.size, i => (xs[i] - mean(xs)) * (ys[i] - mean(ys))).sum() / F64(xs.size - 1)
 }
 
-fn least_squares_slope(readings: [Reading]) -> F64 {
-  calls = readings.map(reading => reading.calls)
-  covariance(calls, readings.map(reading => reading.elapsed_ns)) / covariance(calls, calls)
+// How much more the longer half of the batches has than the shorter half, on average.
+fn rise(readings: [Reading], of: fn(Reading) -> F64) -> F64 {
+  values = readings.sorted_by(reading => reading.calls).map(reading => of(reading))
+  mean(values[values.size / 2..]) - mean(values[..values.size / 2])
+}
+
+fn slope(readings: [Reading]) -> F64 {
+  rise(readings, reading => reading.elapsed_ns) / rise(readings, reading => reading.calls)
 }
 
 fn sample_of(readings: [Reading], blocks: Size, tick: Int) -> Sample {
-  calls = readings.map(reading => reading.calls).sorted_by(count => count)
   Sample {
     costs: List.filled_by(blocks, block => {
-      least_squares_slope(readings.filter(reading => reading.block == block))
+      slope(readings.filter(reading => reading.block == block))
     }),
-    clock_error: 2.0 * F64(tick) / (calls[calls.size - 1] - calls[0]),
+    clock_error: 2.0 * F64(tick) / rise(readings, reading => reading.calls),
   }
 }
 
