@@ -39,6 +39,11 @@ test "a writer that flushes every tenth call doesn't lose to its equal" {
   expect report.costs_ns[0].includes(501_000.0)
 }
 
+test "a writer that's only slow on every fifth call isn't called too fast to time" {
+  report = against_its_equals(Writer { call_ns: 10, flush_ns: 5_000_000, period: 5 }, 2, 0)
+  expect report.costs_ns[0].includes(1_000_010.0)
+}
+
 // At 95%, 2 of 40 comparisons are expected to miss. More than 8 should happen once in 7,000 tries.
 const runs = 40
 const allowed_misses = 8
