@@ -70,6 +70,12 @@ pub fn Calibration.record(edit self, elapsed_ns: Nanoseconds) -> Outcome {
       }
   }
 
+  // No batch at those sizes was too brief for the clock, whose tick is at most a hundredth of the
+  // target.
+  claim if result is :settled(_) {
+    every reading in @short_readings + @long_readings { reading >= 10 * (@target_ns / 100) }
+  }
+
   // They're accepted as soon as that's so, and are only given up when a trial falls short. A
   // candidate is only given up on at the largest sizes that the limit allows.
   spec ends_trial = old @short_readings.size > old @long_readings.size

@@ -2,6 +2,7 @@
 // then. The cost to be found is the mean.
 
 import fairbench { Comparison, Options, Report }
+import random
 
 const tick = 100
 const overhead_ns = 25
@@ -52,7 +53,7 @@ test "the ranges hold whatever the period of a candidate's slow calls" {
   set_time_limit(120s)
   count = each(2, 3)
   period = each(List.filled_by(49, i => i + 2) + [60, 64, 80, 100, 160, 640, 1000, 1024, 10_000])
-  writer = Writer { call_ns: 1000, flush_ns: 5_000_000, period }
+  writer = Writer { call_ns: each(10, 1000), flush_ns: 5_000_000, period }
   reports = List.filled_by(runs, seed => {
     against_its_equals(Writer { ..writer, calls_made: 37 * seed }, count, seed)
   })
@@ -60,4 +61,33 @@ test "the ranges hold whatever the period of a candidate's slow calls" {
   expect reports.count(report => not report.costs_ns[0].includes(writer.mean_ns()))
     <= allowed_misses
   expect reports.count(report => report.verdict_between(0, 1) is :winner(_)) <= allowed_misses
+}
+
+// Calibration can be lucky five times running, so a few are still refused.
+test "a candidate whose calls are slow at random seldom gets no report" {
+  one_in = each(2, 3, 5, 10, 100)
+  fixed_ns = each(overhead_ns, 50_000)
+  refusals = List.filled_by(200, seed => seed).count(seed => {
+    var comparison = Comparison.new(["cached", "steady"], tick, Options { seed })
+    var rng = random.new(-1 - seed)
+    while comparison.next() is some(batch) {
+      var elapsed_ns = fixed_ns
+      for _ in 0..batch.calls {
+        elapsed_ns += if batch.candidate == 1 {
+          1_000_000
+        } else if rng.below(one_in) == 0 {
+          5_000_000
+        } else {
+          50
+        }
+      }
+
+      comparison.record(batch, elapsed_ns)
+    }
+
+    _ = comparison.report() catch :unmeasurable(_) { return true }
+    false
+  })
+
+  expect refusals <= 6
 }
