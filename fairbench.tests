@@ -33,13 +33,13 @@ test "the default options are those in the README" {
 }
 
 // The first sizes are 1 and 4 calls, so they're far enough apart once 3 calls take the target. A
-// measured batch gets up to a short batch of extra calls.
+// measured batch gets up to half a short batch of extra calls.
 test "by default, a long batch outlasts a short one by 2 ms and by 100 ticks" {
   (tick, cost, expected_calls) = each(
     (1, 666_667, [1, 2, 4, 5]),
-    (1, 666_666, [2, 3, 4, 8, 9, 10]),
+    (1, 666_666, [2, 3, 8, 9]),
     (30_000, 1_000_000, [1, 2, 4, 5]),
-    (30_000, 999_999, [2, 3, 4, 8, 9, 10]),
+    (30_000, 999_999, [2, 3, 8, 9]),
   )
 
   var comparison = Comparison.new(["a", "b"], tick)

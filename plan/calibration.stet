@@ -2,7 +2,8 @@
 // a short one.
 //
 // It judges the difference between the two, and not a batch's own time, since a large fixed
-// overhead would make even a single call look long enough.
+// overhead would make even a single call look long enough. A short batch has to last a while
+// too, or the difference may come from rare slow calls that only happened to be in the long ones.
 
 import ./schedule { Length }
 
@@ -11,6 +12,9 @@ pub const long_factor = 4
 
 // A size has to pass this many trials, so that a slow first call or a stall can't settle it.
 const trials = 5
+
+// A short batch has to last the target divided by this. With calls of one cost, it lasts a third.
+const short_divisor = 10
 
 pub type Nanoseconds = Int where it >= 0
 pub type CallLimit = Int where it >= long_factor
@@ -60,13 +64,15 @@ fn Calibration.next_length(self) -> Length {
 
 pub fn Calibration.record(edit self, elapsed_ns: Nanoseconds) -> Outcome {
   // Sizes are only accepted once each of five long batches took the target longer than each of five
-  // short ones.
+  // short ones, and each of those took a tenth of the target.
   claim if result is :settled(sizes) {
     sizes == old @sizes
       and old @short_readings.size == 5
       and old @long_readings.size == 4
       and every long in old @long_readings + [elapsed_ns] {
-        every short in old @short_readings { long - short >= old @target_ns }
+        every short in old @short_readings {
+          long - short >= old @target_ns and short >= old @target_ns / 10
+        }
       }
   }
 
@@ -80,7 +86,9 @@ pub fn Calibration.record(edit self, elapsed_ns: Nanoseconds) -> Outcome {
   // candidate is only given up on at the largest sizes that the limit allows.
   spec ends_trial = old @short_readings.size > old @long_readings.size
   spec passes = every long in old @long_readings + [elapsed_ns] {
-    every short in old @short_readings { long - short >= old @target_ns }
+    every short in old @short_readings {
+      long - short >= old @target_ns and short >= old @target_ns / 10
+    }
   }
 
   claim if ends_trial and passes and old @short_readings.size == 5 { result is :settled(_) }
@@ -115,7 +123,8 @@ pub fn Calibration.record(edit self, elapsed_ns: Nanoseconds) -> Outcome {
 }
 
 fn Calibration.clears_target(self) -> Bool {
-  @long_readings.all(long => @short_readings.all(short => long - short >= @target_ns))
+  @short_readings.all(short => short >= @target_ns / short_divisor)
+    and @long_readings.all(long => @short_readings.all(short => long - short >= @target_ns))
 }
 
 // Lets a claim describe `record`, which it can't call.

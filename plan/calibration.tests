@@ -33,6 +33,12 @@ test "one stall doesn't settle on batches that are too small" {
   expect outcome == enough
 }
 
+test "sizes aren't accepted until a short batch takes a tenth of the target" {
+  (first_ns, short) = each((300, 1), (299, 2))
+  outcome = calibrate(1 << 40, (_, calls) => if calls == 1 { first_ns } else { 1000 * calls })
+  expect outcome == :settled(Sizes { short, long: 4 * short })
+}
+
 test "the largest batches that the limit allows are tried" {
   expect calibrate(403, (_, calls) => 10 * calls) == :settled(Sizes { short: 100, long: 400 })
   expect calibrate(399, (_, calls) => 10 * calls) == :unmeasurable

@@ -17,12 +17,15 @@ pub data Plan {
   max_calls: CallLimit,
 } where sizes.size >= 2 and sizes.all(own => own.long <= max_calls)
 
-// A batch has its calibrated size, and up to a short batch more, as far as the limit allows.
+// A batch has its calibrated size, and up to half a short batch more, as far as the limit allows.
+// With more, a short batch could hold as many periodic slow calls as a long one, and a block that
+// reads alike gets no report.
 fn Plan.calls(self, candidate: Size, round: Round) -> Int {
   require candidate < @sizes.size
 
   sizes = @sizes[candidate]
-  sizes.calls(round.length) + round.extra_calls(min(sizes.short, @max_calls - sizes.long))
+  sizes.calls(round.length)
+    + round.extra_calls(min(sizes.short.ceil_div(2), @max_calls - sizes.long))
 }
 
 // The most that the clock's ticks can move a fitted cost: a tick on every long batch, and a tick
@@ -198,7 +201,8 @@ pub spec fn Plan.asks_for(self, turn: Turn, place: Place) -> Bool {
     and round.order.get(place.position) == turn.candidate
     and @sizes.get(turn.candidate) is some(sizes)
     and turn.calls
-      == sizes.calls(round.length) + round.extra_calls(min(sizes.short, @max_calls - sizes.long))
+      == sizes.calls(round.length)
+        + round.extra_calls(min(sizes.short.ceil_div(2), @max_calls - sizes.long))
 }
 
 // Whether `after` is the very next place, so that none was skipped or repeated.

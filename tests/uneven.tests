@@ -45,6 +45,12 @@ test "a writer that's only slow on every fifth call isn't called too fast to tim
   expect report.costs_ns[0].includes(1_000_010.0)
 }
 
+// A batch of 30 calls could hold two flushes, as one of 78 does.
+test "extra calls don't make a writer's short and long batches read alike" {
+  writer = Writer { call_ns: 10, flush_ns: 5_000_000, period: 27, calls_made: 518 }
+  expect against_its_equals(writer, 2, 14).costs_ns[0].includes(writer.mean_ns())
+}
+
 // At 95%, 2 of 40 comparisons are expected to miss. More than 8 should happen once in 7,000 tries.
 const runs = 40
 const allowed_misses = 8
