@@ -118,6 +118,15 @@ test "measured batches span many ticks of a coarse clock" {
   expect comparison.report().ratio(0, 1).includes(3.0 / 800.0)
 }
 
+test "a slow first call doesn't end a comparison that's limited to four calls a batch" {
+  var comparison = Comparison.new(["a", "b"], 100, Options { max_calls: 4 })
+  _ = comparison.drive(batch => {
+    batch.calls * 100_000_000 + if batch.number == 0 { 1_000_000_000 } else { 0 }
+  })
+
+  expect comparison.report().costs_ns.map(cost => cost.value) == [1e8, 1e8]
+}
+
 test "extra calls stop at the limit" {
   max_calls = each(400, 401, 402)
   var comparison = Comparison.new(["a", "b"], 1, Options { ..brief, blocks: 30, max_calls })
