@@ -33,6 +33,17 @@ test "one stall doesn't settle on batches that are too small" {
   expect outcome == enough
 }
 
+test "four wild readings don't make a candidate unmeasurable, whatever the limit" (
+  wild: [(u8, Nanoseconds); 4],
+) {
+  (cost, max_calls) = each((1000, 4), (1000, 7), (1000, 8), (500, 8), (10, 403), (10, 1 << 40))
+  outcome = calibrate(max_calls, (number, calls) => {
+    wild.first_where(((at, _)) => at % 32 == number)?.1 else cost * calls
+  })
+
+  expect outcome is :settled(_)
+}
+
 test "sizes aren't accepted until a short batch takes a tenth of the target" {
   (first_ns, short) = each((300, 1), (299, 2))
   outcome = calibrate(1 << 40, (_, calls) => if calls == 1 { first_ns } else { 1000 * calls })
