@@ -59,7 +59,7 @@ Times are in nanoseconds, and a candidate is an index into the names.
 | `seed` | 0 | Decides the order of the rounds in each block, and their extra calls. |
 
 ## How it works
-1. **Calibration,** which is also the warm-up. Each candidate gets a short batch, and a long one with four times the calls. They double until five long ones all outlast five short ones by the time above, and each short one lasts a tenth of that time.
+1. **Calibration,** which is also the warm-up. Each candidate gets a short batch, and a long one with four times the calls. They double until five long ones all outlast five short ones by the time above, and each short one lasts a tenth of that time. Sizes that `max_calls` won't let grow get five attempts.
 2. **Rounds.** A round has one batch of each of the n candidates. A block has 2n rounds, or 4n if n is odd, in shuffled order. It's a Williams design at each batch size, which balances both positions and who follows whom in a round. Each batch gets a random number of extra calls, up to half a short batch's, so that periodic work such as a flush on every tenth call can't fall in step with the blocks. That needs `max_calls` to leave room for them.
 3. **Fit.** A candidate's cost in a block is the slope of time against calls, which leaves out fixed overhead.
 4. **Ranges.** Each block is one sample. Costs get Student's t intervals, and ratios get Fieller's, paired by block. Both are corrected for how many there are (Bonferroni), and widened by a tick for each reading.

@@ -13,6 +13,10 @@ pub const long_factor = 4
 // A size has to pass this many trials, so that a slow first call or a stall can't settle it.
 const trials = 5
 
+// The largest sizes get this many attempts, so that a slow first call or a stall can't end the
+// comparison.
+const attempts_at_limit = 5
+
 // A short batch has to last the target divided by this. With calls of one cost, it lasts a third.
 const short_divisor = 10
 
@@ -38,6 +42,7 @@ pub type Calibration {
   sizes: Sizes,
   short_readings: List<Nanoseconds> = [],
   long_readings: List<Nanoseconds> = [],
+  retries: Int = 0,
 }
   claim @sizes.long == long_factor * @sizes.short and @sizes.long <= @max_calls
   claim 0 <= @short_readings.size - @long_readings.size <= 1
@@ -83,7 +88,8 @@ pub fn Calibration.record(edit self, elapsed_ns: Nanoseconds) -> Outcome {
   }
 
   // They're accepted as soon as that's so, and are only given up when a trial falls short. A
-  // candidate is only given up on at the largest sizes that the limit allows.
+  // candidate is only given up on once that has happened five times at the largest sizes that the
+  // limit allows.
   spec ends_trial = old @short_readings.size > old @long_readings.size
   spec passes = every long in old @long_readings + [elapsed_ns] {
     every short in old @short_readings {
@@ -93,10 +99,14 @@ pub fn Calibration.record(edit self, elapsed_ns: Nanoseconds) -> Outcome {
 
   claim if ends_trial and passes and old @short_readings.size == 5 { result is :settled(_) }
   claim if @sizes != old @sizes or result is :unmeasurable { ends_trial and not passes }
-  claim if result is :unmeasurable { @sizes.long + 4 > @max_calls }
 
-  // Readings are kept as they came, and never outlive the sizes that they were taken at.
-  claim if @sizes != old @sizes {
+  spec fails_at_limit = ends_trial and not passes and old @sizes.long + 4 > old @max_calls
+
+  claim (result is :unmeasurable) == (fails_at_limit and old @retries >= 4)
+  claim @retries == old @retries + Int(fails_at_limit and result is :unsettled)
+
+  // Readings are kept as they came, and never outlive the attempt that they were taken in.
+  claim if ends_trial and not passes {
     @short_readings.is_empty() and @long_readings.is_empty()
   } else if old @short_readings.size > old @long_readings.size {
     @short_readings == old @short_readings and @long_readings == old @long_readings + [elapsed_ns]
@@ -114,11 +124,16 @@ pub fn Calibration.record(edit self, elapsed_ns: Nanoseconds) -> Outcome {
     return if @long_readings.size == trials { :settled(@sizes) } else { :unsettled }
   }
 
-  short = min(2 * @sizes.short, @max_calls / long_factor)
-  if short == @sizes.short { return :unmeasurable }
-  @sizes = Sizes { short, long: long_factor * short }
   @short_readings.clear()
   @long_readings.clear()
+  short = min(2 * @sizes.short, @max_calls / long_factor)
+  if short == @sizes.short {
+    if @retries >= attempts_at_limit - 1 { return :unmeasurable }
+    @retries += 1
+    return :unsettled
+  }
+
+  @sizes = Sizes { short, long: long_factor * short }
   :unsettled
 }
 
@@ -137,5 +152,5 @@ pub fn with_reading(
 }
 
 pub spec fn Calibration.is_fresh(self) -> Bool {
-  @sizes.short == 1 and @short_readings.is_empty() and @long_readings.is_empty()
+  @sizes.short == 1 and @short_readings.is_empty() and @long_readings.is_empty() and @retries == 0
 }
