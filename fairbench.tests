@@ -209,6 +209,15 @@ test "a noisy overhead doesn't let a candidate win with work that the clock can'
   expect comparison.report() fails :unmeasurable("b")
 }
 
+// Its overhead varies by 1,000 ticks, which happens to favor its long batches in 18 blocks of 30.
+test "a candidate doesn't win with a cost that's only noise" {
+  comparison = with_measured_work(50_000, (batch, place) => {
+    if is_short(batch) == (place.block % 5 < 2) { 100_000 } else { 0 }
+  })
+
+  expect comparison.report() fails :unmeasurable("b")
+}
+
 test "a candidate that speeds up wins, as long as its work spans ten ticks" {
   gap = each(999, 1000)
   comparison = with_measured_work(25, (batch, _) => if is_short(batch) { 0 } else { gap })
