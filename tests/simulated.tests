@@ -78,3 +78,22 @@ test "a real difference is found" {
   reports = many_reports([50.0, 40.0], each(:jitter, :warm_up, :drift, :coarse_clock))
   expect reports.count(report => report.verdict() != :winner(1)) <= allowed_misses
 }
+
+// Its cost's range misses 0 on the high side in 2.5 of 200 comparisons, so that many may get past.
+test "work that vanished after calibration seldom wins, however noisy the overhead" {
+  noise_ns = each(1000, 30_000, 1_000_000, 10_000_000)
+  count = each(2, 3)
+  wins = List.filled_by(200, seed => seed).count(seed => {
+    var comparison = Comparison.new(List.filled_by(count, i => "{i}"), 100, Options { seed })
+    var rng = random.new(-1 - seed)
+    while comparison.next() is some(batch) {
+      work_ns = if batch.candidate == 1 and batch.place is not none { 0 } else { 100 * batch.calls }
+      comparison.record(batch, 50_000 + rng.below(noise_ns) + work_ns)
+    }
+
+    report = comparison.report() catch :unmeasurable(_) { return false }
+    report.verdict_between(0, 1) == :winner(1)
+  })
+
+  expect wins <= 9
+}
