@@ -45,7 +45,7 @@ Times are in nanoseconds, and a candidate is an index into the names.
 | `comparison.next()` | Returns the batch to time, or none at the end. |
 | `comparison.record(batch, elapsed_ns)` | Takes the whole batch's time. It fails for any other batch, or a negative time. |
 | `comparison.planned_rounds`, `completed_rounds()` | Show progress. |
-| `comparison.report()` | Fails with `:unfinished` before the last round, or `:unmeasurable(name)` if a candidate's batches never grew long enough, or didn't stay so (step 5). |
+| `comparison.report()` | Fails with `:unfinished` before the last round, or `:unmeasurable(name)` if a candidate's batches never grew long enough, or its measured work couldn't be timed (step 5). |
 | `report.costs_ns[a]`, `report.ratio(a, b)` | An `Estimate { value, low, high }` of a's cost, or of a's divided by b's. A ratio's `high` is infinite if b's cost can't be told from zero. |
 | `report.verdict_between(a, b)` | `:winner(candidate)` or `:inconclusive`, which doesn't mean equal. |
 | `report.verdict()` | The same, for a candidate that beats all the others. |
@@ -63,7 +63,7 @@ Times are in nanoseconds, and a candidate is an index into the names.
 2. **Rounds.** A round has one batch of each of the n candidates. A block has 2n rounds, or 4n if n is odd, in shuffled order. It's a Williams design at each batch size, which balances both positions and who follows whom in a round. Each batch gets a random number of extra calls, up to half a short batch's, so that periodic work such as a flush on every tenth call can't fall in step with the blocks. That needs `max_calls` to leave room for them.
 3. **Fit.** A candidate's cost in a block is the slope of time against calls, which leaves out fixed overhead.
 4. **Ranges.** Each block is one sample. Costs get Student's t intervals, and ratios get Fieller's, paired by block. Both are corrected for how many there are (Bonferroni), and widened by a tick for each reading.
-5. **The clock again,** since a candidate's work can vanish after calibration. There's no report if one of its long batches took under 10 ticks, or if all its batches in some block were less than 10 ticks apart. Nor is there one if it would beat another candidate, though on average its long batches didn't outlast its short ones by 10 ticks. Every planned round is still run first.
+5. **The clock again,** since a candidate's work can vanish after calibration. There's no report if one of its long batches took under 10 ticks, or if all its batches in some block were less than 10 ticks apart. Nor is there one if it would beat another candidate, though on average its long batches didn't outlast its short ones by 10 ticks, or though its cost may be only noise. That's when its range reaches 0, and in a quarter or more of the blocks its fastest long batch didn't outlast its fastest short one by 10 ticks. Every planned round is still run first.
 
 The ranges assume that blocks are roughly independent and normal, and they describe this run. They can't see a bias that lasts throughout it, such as code layout. Your own loop counts as part of a call. If a result is inconclusive, run one longer comparison, since repeating until there's a winner will find false ones.
 
@@ -83,7 +83,8 @@ The proofs cover calls that return. They stop at the formulas: they say what goe
 ## What's only tested
 - The arithmetic of the fit, of Student's t and of the intervals. Tests use reference values, and a plain model that works out whole reports from the raw readings, for 2 to 6 candidates and 2 to 30 blocks.
 - That the ranges hold as often as they say, on simulated machines with jitter, warm-up, drift, stalls, a coarse clock and cold caches, and for candidates with periodic slow calls.
+- That vanished work seldom wins behind a noisy overhead, and that a candidate with random slow calls is seldom refused.
 - That a pair gets the same verdict in either order, and the balance of who follows whom.
 - The default options, which comparisons `new` refuses, and the printed text, including which name it prints as the winner.
 
-The ranges of the resolution, the options and a candidate's index are checked at run time, and breaking one panics. Nothing checks the tick that you state. And if the overhead varies by far more than 10 ticks, work that vanished after calibration can get past step 5, and win with a cost that's only noise.
+The ranges of the resolution, the options and a candidate's index are checked at run time, and breaking one panics. Nothing checks the tick that you state. And if the overhead varies by far more than 10 ticks, work that vanished after calibration can still get past step 5 by luck, in about 2% of comparisons with the default options, and in more with few blocks.

@@ -92,7 +92,7 @@ ReportError is Shown {
   fn text(self) -> LogLine {
     match self {
       :unfinished => "the planned rounds haven't all been run"
-      :unmeasurable(name) => "{name} is too fast to time within Options.max_calls, or became so after calibration, so its work may have been optimized away"
+      :unmeasurable(name) => "{name} is too fast to time within Options.max_calls, or became so after calibration. Its work may have been optimized away, or lost in noise"
     }
   }
 }
@@ -310,8 +310,7 @@ pub fn Comparison.report(self) -> Report fails ReportError {
   claim if @stage is :measuring(measured) and @completed_rounds() == @planned_rounds {
     succeeds
       == (not measured.too_brief.has(true)
-        and untimed_winner(report.analyze(@names, measured, @options.confidence), measured.plan)
-          is none)
+        and untimed_winner(report.analyze(@names, measured, @options.confidence), measured) is none)
   } else {
     fails
   }
@@ -325,7 +324,7 @@ pub fn Comparison.report(self) -> Report fails ReportError {
         and (measured.too_brief[candidate]
           or not is_timed(
             report.analyze(@names, measured, @options.confidence),
-            measured.plan,
+            measured,
             candidate,
           ))
     }
@@ -352,7 +351,7 @@ pub fn Comparison.report(self) -> Report fails ReportError {
     :measuring(measured) if measured.is_finished() => {
       if measured.too_brief.find(true) is some(candidate) { fail :unmeasurable(@names[candidate]) }
       found = report.analyze(@names, measured, @options.confidence)
-      if untimed_winner(found, measured.plan) is some(named) { fail :unmeasurable(@names[named]) }
+      if untimed_winner(found, measured) is some(named) { fail :unmeasurable(@names[named]) }
       found
     }
     :calibrating(_) | :measuring(_) => fail :unfinished
@@ -360,21 +359,28 @@ pub fn Comparison.report(self) -> Report fails ReportError {
   }
 }
 
-// Finds a candidate that beats another with a cost that's too small for the clock. That's how work
-// that has vanished looks, if a noisy overhead keeps its batches from reading alike.
-fn untimed_winner(found: Report, plan: Plan) -> Size? {
-  proved require found.names.size == plan.sizes.size
+// Finds a candidate that beats another with a cost that's too small for the clock, or only noise.
+// That's how work that has vanished looks, if a noisy overhead keeps its batches from reading
+// alike.
+fn untimed_winner(found: Report, measured: Measurement) -> Size? {
+  proved require found.names.size == measured.plan.sizes.size
 
   claim if result is some(named) {
-    named < found.names.size and not is_timed(found, plan, named) and wins_a_pair(found, named)
+    named < found.names.size and not is_timed(found, measured, named) and wins_a_pair(found, named)
   } else {
     every candidate in 0..found.names.size {
-      is_timed(found, plan, candidate) or not wins_a_pair(found, candidate)
+      is_timed(found, measured, candidate) or not wins_a_pair(found, candidate)
     }
   }
 
   for candidate in 0..found.names.size {
-    if found.costs_ns[candidate].value >= plan.least_cost_ns(candidate) { continue }
+    // Stalls can stretch a sound cost's range down to 0, but they seldom hide a block's work.
+    cost = found.costs_ns[candidate]
+    is_steady = 4 * measured.working_blocks[candidate] > 3 * measured.plan.blocks
+    if cost.value >= measured.plan.least_cost_ns(candidate) and (cost.low > 0.0 or is_steady) {
+      continue
+    }
+
     for other in 0..found.names.size {
       if found.verdict_between(candidate, other) == :winner(candidate)
           or found.verdict_between(other, candidate) == :winner(candidate) {
@@ -386,11 +392,13 @@ fn untimed_winner(found: Report, plan: Plan) -> Size? {
   none
 }
 
-// Whether the candidate's cost puts its long batches ten ticks beyond its short ones.
-spec fn is_timed(found: Report, plan: Plan, candidate: Size) -> Bool {
+// Whether the candidate's cost puts its long batches ten ticks beyond its short ones, and isn't
+// only noise: its range excludes 0, or its work showed in over three quarters of the blocks.
+spec fn is_timed(found: Report, measured: Measurement, candidate: Size) -> Bool {
   found.costs_ns.get(candidate) is some(cost)
-    and plan.sizes.get(candidate) is some(sizes)
-    and cost.value >= 10.0 * F64(plan.resolution_ns) / F64(sizes.long - sizes.short)
+    and measured.plan.sizes.get(candidate) is some(sizes)
+    and cost.value >= 10.0 * F64(measured.plan.resolution_ns) / F64(sizes.long - sizes.short)
+    and (cost.low > 0.0 or 4 * measured.working_blocks[candidate] > 3 * measured.plan.blocks)
 }
 
 spec fn wins_a_pair(found: Report, candidate: Size) -> Bool {

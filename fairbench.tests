@@ -218,6 +218,29 @@ test "a candidate doesn't win with a cost that's only noise" {
   expect comparison.report() fails :unmeasurable("b")
 }
 
+// All its short batches stall in those blocks, which leaves it a range that reaches 0.
+test "a winner that's stalled in under a quarter of its blocks still wins" {
+  stalled_blocks = each(7, 8)
+  comparison = with_measured_work(25, (batch, place) => {
+    10 * batch.calls + if is_short(batch) and place.block < stalled_blocks { 850_000 } else { 0 }
+  })
+
+  if stalled_blocks == 7 {
+    expect comparison.report().verdict() == :winner(1)
+    expect comparison.report().costs_ns[1].low == 0.0
+  } else {
+    expect comparison.report() fails :unmeasurable("b")
+  }
+}
+
+test "a winner whose range excludes 0 wins, though a third of its blocks were stalled" {
+  comparison = with_measured_work(25, (batch, place) => {
+    10 * batch.calls + if is_short(batch) and place.block < 10 { 300_000 } else { 0 }
+  })
+
+  expect comparison.report().verdict() == :winner(1)
+}
+
 test "a candidate that speeds up wins, as long as its work spans ten ticks" {
   gap = each(999, 1000)
   comparison = with_measured_work(25, (batch, _) => if is_short(batch) { 0 } else { gap })
@@ -261,10 +284,13 @@ test "any measured readings are too brief, or give a report whose estimates are 
   readings = rest + [first]
   var comparison = Comparison.new(["a", "b"], 1, Options { ..brief, seed, confidence })
   var by_block = Map<(Size, Size), List<Int>>(), too_brief = List<Size>()
+  var fastest = Map<(Size, Size, Bool), Int>()
   _ = comparison.drive(batch => {
     place = batch.place else return 1000 * batch.calls
     reading = readings[batch.number % readings.size].saturating_add(cost * batch.calls)
     by_block.get_or_insert((batch.candidate, place.block), []).push(reading)
+    key = (batch.candidate, place.block, batch.calls >= 4)
+    fastest[key] = min(reading, fastest.get(key) else reading)
     if batch.calls >= 4 and reading < 10 { too_brief.push(batch.candidate) }
     reading
   })
@@ -274,10 +300,16 @@ test "any measured readings are too brief, or give a report whose estimates are 
   }
 
   // At a winner's estimated cost, the three extra calls of a long batch have to take ten ticks.
+  // If its range reaches 0, its fastest batches have to show that in each of the three blocks.
   :measuring(measured) = comparison.stage else panic("calibration settles on 1 and 4 calls")
   unchecked = report.analyze(comparison.names, measured, confidence)
   if too_brief.is_empty() and unchecked.verdict() is :winner(ahead) {
-    if unchecked.costs_ns[ahead].value < 10.0 / 3.0 { too_brief.push(ahead) }
+    found_cost = unchecked.costs_ns[ahead]
+    is_noise = found_cost.low == 0.0 and [0, 1, 2].any(block => {
+      fastest[(ahead, block, true)] - fastest[(ahead, block, false)] < 10
+    })
+
+    if found_cost.value < 10.0 / 3.0 or is_noise { too_brief.push(ahead) }
   }
 
   if too_brief.min() is some(candidate) {

@@ -62,6 +62,9 @@ pub type Measurement {
   // For each candidate, whether its batches were too brief for the clock in any completed block.
   pub readonly too_brief: List<Bool>,
 
+  // For each candidate, in how many completed blocks its long batches plainly did more work.
+  pub readonly working_blocks: List<Int>,
+
   // The rounds of the present block.
   rounds: List<Round>,
 
@@ -74,6 +77,8 @@ pub type Measurement {
     or @place == Place { block: @plan.blocks, round: 0, position: 0 }
   claim @costs.size == @place.block and every row in @costs { row.size == @plan.sizes.size }
   claim @pending.size == @plan.sizes.size and @too_brief.size == @plan.sizes.size
+  claim @working_blocks.size == @plan.sizes.size
+    and every count in @working_blocks { 0 <= count <= @place.block }
   claim is_tallied(@pending, @rounds, @place.round, @place.position)
 
 pub fn Measurement.new(take plan: Plan) -> Measurement {
@@ -81,12 +86,14 @@ pub fn Measurement.new(take plan: Plan) -> Measurement {
 
   rounds = schedule.block(plan.sizes.size, plan.seed, 0)
   too_brief = List.filled(plan.sizes.size, false)
+  working_blocks = List.filled(plan.sizes.size, 0)
   pending = List.filled(plan.sizes.size, Readings {})
   Measurement {
     plan,
     place: Place { block: 0, round: 0, position: 0 },
     costs: [],
     too_brief,
+    working_blocks,
     rounds,
     pending,
   }
@@ -134,6 +141,14 @@ pub fn Measurement.record(edit self, elapsed_ns: Nanoseconds) {
     }
   }
 
+  // A block counts as a candidate's work exactly when its own readings show that.
+  claim every candidate in 0..@plan.sizes.size {
+    if (old self).due(candidate, elapsed_ns) returns own {
+      @working_blocks[candidate] - (old @working_blocks)[candidate]
+        == Int(@place.block != old @place.block and own.outlast_a_short_batch(@plan.resolution_ns))
+    }
+  }
+
   round = @rounds[@place.round]
   @pending[round.order[@place.position]].add(round.length, elapsed_ns)
 
@@ -158,6 +173,10 @@ pub fn Measurement.record(edit self, elapsed_ns: Nanoseconds) {
     @costs.push(List.filled_by(candidates, i => @pending[i].cost_ns(@plan.sizes[i])))
     @too_brief = List.filled_by(candidates, i => {
       @too_brief[i] or not @pending[i].is_resolved(@plan.resolution_ns)
+    })
+
+    @working_blocks = List.filled_by(candidates, i => {
+      @working_blocks[i] + Int(@pending[i].shows_work(@plan.resolution_ns))
     })
 
     @place = Place { block: @place.block + 1, round: 0, position: 0 }

@@ -60,6 +60,23 @@ pub spec fn Readings.spans_ten_ticks(self, tick: Int) -> Bool {
   }
 }
 
+// Whether the long batches plainly did more work. It compares the fastest of each size, since a
+// stall only adds time. Noise alone passes at most half the time.
+pub fn Readings.shows_work(self, resolution_ns: Nanoseconds) -> Bool {
+  claim result == @outlast_a_short_batch(resolution_ns)
+
+  fastest_long = @long.min() else return false
+  fastest_short = @short.min() else return false
+  fastest_long - fastest_short >= i128(resolution_ns) * min_measured_ticks
+}
+
+// Whether there's a short batch that every long one outlasted by ten ticks.
+pub spec fn Readings.outlast_a_short_batch(self, tick: Int) -> Bool {
+  @long.size >= 1 and any short in @short {
+    every long in @long { long - short >= 10 * tick }
+  }
+}
+
 pub proof fn overhead_is_ignored(bare: Readings, burdened: Readings, overhead: Int, sizes: Sizes) {
   require bare.short.size == bare.long.size and bare.long.size >= 1
   require is_raised(burdened.short, bare.short, overhead)

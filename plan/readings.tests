@@ -11,3 +11,14 @@ test is_resolved {
   [9000, 9000], [25, 25]     => false
   [], []                     => false
 }
+
+fn shows_work(take short: List<Nanoseconds>, take long: List<Nanoseconds>) -> Bool {
+  Readings { short, long }.shows_work(resolution_ns: 100)
+}
+
+test shows_work {
+  [500, 500], [1500, 1500]    => true
+  [500, 500], [1499, 9000]    => false
+  [90_000, 500], [1500, 1500] => true
+  [], []                      => false
+}
