@@ -19,8 +19,8 @@ fn Writer.time(edit self, calls: Int) -> Int {
 }
 
 // The writer is candidate 0. Each call of the others takes exactly its mean.
-fn against_its_equals(take writer: Writer, count: Size, seed: Int) -> Report {
-  var comparison = Comparison.new(List.filled_by(count, i => "{i}"), tick, Options { seed })
+fn against_its_equals(take writer: Writer, count: Size, options: Options) -> Report {
+  var comparison = Comparison.new(List.filled_by(count, i => "{i}"), tick, options)
   while comparison.next() is some(batch) {
     work_ns = if batch.candidate == 0 {
       writer.time(batch.calls)
@@ -35,20 +35,21 @@ fn against_its_equals(take writer: Writer, count: Size, seed: Int) -> Report {
 }
 
 test "a writer that flushes every tenth call doesn't lose to its equal" {
-  report = against_its_equals(Writer { call_ns: 1000, flush_ns: 5_000_000, period: 10 }, 2, 0)
+  report =
+    against_its_equals(Writer { call_ns: 1000, flush_ns: 5_000_000, period: 10 }, 2, Options {})
   expect report.verdict() == :inconclusive
   expect report.costs_ns[0].includes(501_000.0)
 }
 
 test "a writer that's only slow on every fifth call isn't called too fast to time" {
-  report = against_its_equals(Writer { call_ns: 10, flush_ns: 5_000_000, period: 5 }, 2, 0)
+  report = against_its_equals(Writer { call_ns: 10, flush_ns: 5_000_000, period: 5 }, 2, Options {})
   expect report.costs_ns[0].includes(1_000_010.0)
 }
 
 // A batch of 30 calls could hold two flushes, as one of 78 does.
 test "extra calls don't make a writer's short and long batches read alike" {
   writer = Writer { call_ns: 10, flush_ns: 5_000_000, period: 27, calls_made: 518 }
-  expect against_its_equals(writer, 2, 14).costs_ns[0].includes(writer.mean_ns())
+  expect against_its_equals(writer, 2, Options { seed: 14 }).costs_ns[0].includes(writer.mean_ns())
 }
 
 // At 95%, 2 of 40 comparisons are expected to miss. More than 8 should happen once in 7,000 tries.
@@ -61,12 +62,20 @@ test "the ranges hold whatever the period of a candidate's slow calls" {
   period = each(List.filled_by(49, i => i + 2) + [60, 64, 80, 100, 160, 640, 1000, 1024, 10_000])
   writer = Writer { call_ns: each(10, 1000), flush_ns: 5_000_000, period }
   reports = List.filled_by(runs, seed => {
-    against_its_equals(Writer { ..writer, calls_made: 37 * seed }, count, seed)
+    against_its_equals(Writer { ..writer, calls_made: 37 * seed }, count, Options { seed })
   })
 
   expect reports.count(report => not report.costs_ns[0].includes(writer.mean_ns()))
     <= allowed_misses
   expect reports.count(report => report.verdict_between(0, 1) is :winner(_)) <= allowed_misses
+}
+
+// Only a limit of 4 calls leaves no choice of sizes.
+test "the ranges hold when a long batch is as large as the limit allows" {
+  (max_calls, period) = each((8, 10), (16, 20))
+  writer = Writer { call_ns: 800_000 / max_calls, flush_ns: 5_000_000, period }
+  reports = List.filled_by(runs, seed => against_its_equals(writer, 2, Options { seed, max_calls }))
+  expect reports.count(report => report.verdict() is :winner(_)) <= allowed_misses
 }
 
 // Calibration can be lucky five times running, so a few are still refused.
