@@ -175,8 +175,7 @@ pub fn Comparison.next(self) -> Batch? {
   claim if result is some(batch) and batch.place is some(place) {
     schedule.block(@names.size, @options.seed, place.block).get(place.round) is some(round)
       and @stage.calibrated_sizes().get(batch.candidate) is some(sizes)
-      and batch.calls
-          - round.extra_calls(min(sizes.short.ceil_div(2), @options.max_calls - sizes.long))
+      and batch.calls - measurement.added_calls(sizes, @options.max_calls, round)
         == if round.length is :short { sizes.short } else { sizes.long }
   }
 

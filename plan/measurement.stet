@@ -17,15 +17,18 @@ pub data Plan {
   max_calls: CallLimit,
 } where sizes.size >= 2 and sizes.all(own => own.long <= max_calls)
 
-// A batch has its calibrated size, and up to half a short batch more, as far as the limit allows.
+// How many calls a round adds to a candidate's calibrated size. It varies by half a short batch.
 // With more, a short batch could hold as many periodic slow calls as a long one, and a block that
-// reads alike gets no report.
-fn Plan.calls(self, candidate: Size, round: Round) -> Int {
-  require candidate < @sizes.size
+// reads alike gets no report. Near the limit, every round's is lowered by the same amount.
+pub fn added_calls(sizes: Sizes, max_calls: CallLimit, round: Round) -> Int {
+  proved require sizes.long <= max_calls
 
-  sizes = @sizes[candidate]
-  sizes.calls(round.length)
-    + round.extra_calls(min(sizes.short.ceil_div(2), @max_calls - sizes.long))
+  claim 1 <= sizes.short + result and sizes.long + result <= max_calls
+  claim result.abs() <= sizes.short.ceil_div(2)
+
+  room = max_calls - sizes.long
+  most = min(sizes.short.ceil_div(2), room + (sizes.short - 1))
+  round.extra_calls(most) - max(most - room, 0)
 }
 
 // The most that the clock's ticks can move a fitted cost: a tick on every long batch, and a tick
@@ -108,7 +111,8 @@ pub fn Measurement.next(self) -> Turn? {
   if @is_finished() { return none }
   round = @rounds[@place.round]
   candidate = round.order[@place.position]
-  Turn { candidate, calls: @plan.calls(candidate, round) }
+  sizes = @plan.sizes[candidate]
+  Turn { candidate, calls: sizes.calls(round.length) + added_calls(sizes, @plan.max_calls, round) }
 }
 
 // Takes the reading for the turn that `next` returns.
@@ -219,9 +223,7 @@ pub spec fn Plan.asks_for(self, turn: Turn, place: Place) -> Bool {
   schedule.block(@sizes.size, @seed, place.block).get(place.round) is some(round)
     and round.order.get(place.position) == turn.candidate
     and @sizes.get(turn.candidate) is some(sizes)
-    and turn.calls
-      == sizes.calls(round.length)
-        + round.extra_calls(min(sizes.short.ceil_div(2), @max_calls - sizes.long))
+    and turn.calls == sizes.calls(round.length) + added_calls(sizes, @max_calls, round)
 }
 
 // Whether `after` is the very next place, so that none was skipped or repeated.
