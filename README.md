@@ -75,7 +75,7 @@ The ranges assume that blocks are roughly independent and normal, and they descr
 - A reading is taken exactly when it's for the requested batch and isn't negative, and only once. One that's refused changes nothing.
 - Calibration accepts sizes exactly when they pass the test in step 1, on that candidate's own readings. Each candidate is then measured at its own sizes, give or take half a short batch, and no batch has more than `max_calls`.
 - A finished comparison has a report exactly when it passes step 5, and otherwise its error names a candidate that the clock couldn't time. So no winner has a cost of 0. This is checked on every call of `report()`: batches that became too brief are still run, but never reported.
-- A measured reading counts once, for the candidate and the size that were asked for. A block's cost is fitted from equally many short and long batches, so adding the same overhead to each leaves it exactly the same. Its short rounds draw as many extra calls in all as its long ones.
+- A measured reading counts once, for the candidate and the size that were asked for. A block's cost is fitted from equally many short and long batches, so adding the same overhead to each leaves it exactly the same. A block's short rounds draw as many extra calls as its long ones, but that those cancel in the fit is only tested.
 - Each range is made from its own candidates' block costs and clock errors. With n candidates, the risk is split among n costs or n(n - 1)/2 pairs, and there's one degree of freedom fewer than there are blocks.
 
 The proofs cover calls that return. They stop at the formulas: they say what goes into the fit and the intervals, and not that the numbers that come out are right.
