@@ -87,4 +87,4 @@ The proofs cover calls that return. They stop at the formulas: they say what goe
 - That a pair gets the same verdict in either order, and the balance of who follows whom.
 - The default options, which comparisons `new` refuses, and the printed text, including which name it prints as the winner.
 
-The ranges of the resolution, the options and a candidate's index are checked at run time, and breaking one panics. Nothing checks the tick that you state. And if the overhead varies by far more than 10 ticks, work that vanished after calibration can still get past step 5 by luck, in about 2% of comparisons with the default options, and in more with few blocks.
+The ranges of the resolution, the options and a candidate's index are checked at run time, and breaking one panics. Nothing checks the tick that you state. And if the overhead varies by far more than 10 ticks, work that vanished after calibration can still get past step 5 by luck, in about 2% of such noisy comparisons with the default options, and in more with few blocks. With two or five blocks, it passes in about one in five.
