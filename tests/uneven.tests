@@ -1,7 +1,7 @@
 // Compares candidates whose calls don't all cost the same, such as a writer that flushes now and
 // then. The cost to be found is the mean.
 
-import fairbench { Comparison, Options, Report }
+import fairbench { CallLimit, Comparison, Options, Report }
 import random
 
 const tick = 100
@@ -76,6 +76,20 @@ test "the ranges hold when a long batch is as large as the limit allows" {
   writer = Writer { call_ns: 800_000 / max_calls, flush_ns: 5_000_000, period }
   reports = List.filled_by(runs, seed => against_its_equals(writer, 2, Options { seed, max_calls }))
   expect reports.count(report => report.verdict() is :winner(_)) <= allowed_misses
+}
+
+// Its calls take 1 ms, and every fifth one flushes for 5 ms more.
+fn slow_writer(first_flush: Int) -> Writer {
+  Writer { call_ns: 1_000_000, flush_ns: 5_000_000, period: 5, calls_made: 5 - first_flush }
+}
+
+test "a writer seldom loses to its equal under the least limit that's allowed" {
+  max_calls = [3, 4, 5].filter_map(limit => CallLimit.of(limit))[0]
+  reports = List.filled_by(100, seed => {
+    against_its_equals(slow_writer(first_flush: 3), 2, Options { seed, max_calls })
+  })
+
+  expect reports.count(report => report.verdict() is :winner(_)) <= 12
 }
 
 // Calibration can be lucky five times running, so a few are still refused.
