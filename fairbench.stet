@@ -137,6 +137,9 @@ pub type Comparison {
   }
   claim every sizes in @stage.calibrated_sizes() { sizes.long <= @options.max_calls }
 
+  // Batches that were always the same size could stay in step with a candidate's periodic work.
+  claim every sizes in @stage.calibrated_sizes() { measurement.can_vary(sizes, @options.max_calls) }
+
 pub fn Comparison.new(
   take names: List<Text>,
   resolution_ns: Resolution,

@@ -135,6 +135,20 @@ test "extra calls stop at the limit" {
   expect comparison.report().costs_ns.map(cost => cost.value) == [10.0, 10.0]
 }
 
+test "under any limit that's allowed, a candidate's short and long batches both vary in size" {
+  max_calls = each(List.filled_by(70, limit => limit).filter_map(limit => CallLimit.of(limit)))
+
+  // The first candidate needs the largest sizes that the limit allows, and the second the smallest.
+  costs = [1000.ceil_div(max_calls / 4), 1000]
+  var comparison = Comparison.new(["a", "b"], 1, Options { ..brief, blocks: 30, max_calls })
+  batches = comparison.drive(batch => costs[batch.candidate] * batch.calls)
+  for candidate in 0..2 {
+    own = batches.filter(batch => batch.place is not none and batch.candidate == candidate)
+    calls = own.map(batch => batch.calls).sorted()
+    for alike in calls.chunks(calls.size / 2) { expect Set.of(alike).size >= 2 }
+  }
+}
+
 test "the largest batches have room for their extra calls" {
   var comparison = Comparison.new(["a", "b"], 1, Options { ..brief, max_calls: Int.max_value() })
   batches = comparison.drive(batch => batch.calls >> 50)

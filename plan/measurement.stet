@@ -31,6 +31,14 @@ pub fn added_calls(sizes: Sizes, max_calls: CallLimit, round: Round) -> Int {
   round.extra_calls(most) - max(most - room, 0)
 }
 
+// Whether a round's draw makes a difference to the calls in its batches.
+pub spec fn can_vary(sizes: Sizes, max_calls: CallLimit) -> Bool {
+  sizes.long <= max_calls and every length: Length {
+    added_calls(sizes, max_calls, Round { length, order: [], draw: 0 })
+      != added_calls(sizes, max_calls, Round { length, order: [], draw: 1 })
+  }
+}
+
 // The most that the clock's ticks can move a fitted cost: a tick on every long batch, and a tick
 // the other way on every short one.
 pub fn Plan.clock_error_ns(self, candidate: Size) -> F64 {
