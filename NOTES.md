@@ -1,7 +1,7 @@
 # Notes
 
 ## Open questions
-- Should `max_calls` have to be at least 5? It may be 4, and then batch sizes can't vary, so a slow call that comes every 5 or 10 calls can skew the cost and name a false winner.
+None.
 
 ## Rules that must always hold
 1. Within a completed block of rounds, every candidate occupies every position equally often.
@@ -11,6 +11,7 @@
 5. No candidate is measured in batches that were too brief for the clock. That goes for its measured batches as well as its calibration: if even one of its long batches or blocks turns out too brief, there's no report.
 6. A fixed overhead on each batch doesn't count toward the cost of a call.
 7. No reading is counted twice, or for a batch that wasn't asked for.
+8. Every `max_calls` that's allowed lets each candidate's measured batches vary in size.
 
 ## Other rules
 - The cost per call is the mean, and no reading is dropped as an outlier, since a rare slow call may be the candidate's own work. So a busy machine widens the ranges.

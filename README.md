@@ -55,12 +55,12 @@ Times are in nanoseconds, and a candidate is an index into the names.
 | `blocks` | 30 | Blocks of rounds to measure, at least 2. Raise it for narrower ranges, and lower it for slow candidates. |
 | `confidence` | 0.95 | The chance that all the ratios' ranges hold together, and likewise all the costs'. |
 | `min_batch_ns` | 2 ms | How much longer a long batch must take than a short one. At least 100 ticks are always required. Raising it also lengthens the warm-up. |
-| `max_calls` | 2^40 | The most calls in one batch, at least 4. |
+| `max_calls` | 2^40 | The most calls in one batch, at least 5. |
 | `seed` | 0 | Decides the order of the rounds in each block, and their extra calls. |
 
 ## How it works
 1. **Calibration,** which is also the warm-up. Each candidate gets a short batch, and a long one with four times the calls. They double until five long ones all outlast five short ones by the time above, and each short one lasts a tenth of that time. Sizes that `max_calls` won't let grow get five attempts.
-2. **Rounds.** A round has one batch of each of the n candidates. A block has 2n rounds, or 4n if n is odd, in shuffled order. It's a Williams design at each batch size, which balances both positions and who follows whom in a round. Each batch gets a random number of extra calls, up to half a short batch's, so that periodic work such as a flush on every tenth call can't fall in step with the blocks. Near `max_calls`, calls are taken away instead. A limit of 4 allows neither, so use a higher one for such a candidate.
+2. **Rounds.** A round has one batch of each of the n candidates. A block has 2n rounds, or 4n if n is odd, in shuffled order. It's a Williams design at each batch size, which balances both positions and who follows whom in a round. Each batch gets a random number of extra calls, up to half a short batch's, so that periodic work such as a flush on every tenth call can't fall in step with the blocks. Near `max_calls`, calls are taken away instead.
 3. **Fit.** A candidate's cost in a block is the slope of time against calls, which leaves out fixed overhead.
 4. **Ranges.** Each block is one sample. Costs get Student's t intervals, and ratios get Fieller's, paired by block. Both are corrected for how many there are (Bonferroni), and widened by a tick for each reading.
 5. **The clock again,** since a candidate's work can vanish after calibration. There's no report if one of its long batches took under 10 ticks, or if all its batches in some block were less than 10 ticks apart. Nor is there one if it would beat another candidate, though on average its long batches didn't outlast its short ones by 10 ticks, or though its cost may be only noise. That's when its range reaches 0, and in a quarter or more of the blocks its fastest long batch didn't outlast its fastest short one by 10 ticks. Every planned round is still run first.
@@ -74,6 +74,7 @@ The ranges assume that blocks are roughly independent and normal, and they descr
 - No reading changes the planned number of rounds or their order, and there's no report until all are done.
 - A reading is taken exactly when it's for the requested batch and isn't negative, and only once. One that's refused changes nothing.
 - Calibration accepts sizes exactly when they pass the test in step 1, on that candidate's own readings. Each candidate is then measured at its own sizes, give or take half a short batch, and no batch has more than `max_calls`.
+- Under every limit that's allowed, a round's random draw can change the calls in each candidate's batches. That the draws do vary is only tested.
 - A finished comparison has a report exactly when it passes step 5, and otherwise its error names a candidate that the clock couldn't time. So no winner has a cost of 0. This is checked on every call of `report()`: batches that became too brief are still run, but never reported.
 - A measured reading counts once, for the candidate and the size that were asked for. A block's cost is fitted from equally many short and long batches, so adding the same overhead to each leaves it exactly the same. A block's short rounds draw as many extra calls as its long ones, but that those cancel in the fit is only tested.
 - Each range is made from its own candidates' block costs and clock errors. With n candidates, the risk is split among n costs or n(n - 1)/2 pairs, and there's one degree of freedom fewer than there are blocks.

@@ -58,6 +58,11 @@ test "a comparison that makes no sense is refused" {
   }) fails :too_many_rounds
 }
 
+test "the least limit is five calls" {
+  expect CallLimit.of(each(3, 4)) is none
+  expect CallLimit.of(5) == 5
+}
+
 test "only a sound reading of the requested batch is taken, and only once" {
   var comparison = two_candidates()
   while comparison.next() is some(batch) {
@@ -118,13 +123,16 @@ test "measured batches span many ticks of a coarse clock" {
   expect comparison.report().ratio(0, 1).includes(3.0 / 800.0)
 }
 
-test "a slow first call doesn't end a comparison that's limited to four calls a batch" {
-  var comparison = Comparison.new(["a", "b"], 100, Options { max_calls: 4 })
-  _ = comparison.drive(batch => {
+test "a slow first call doesn't end a comparison that's limited to five calls a batch" {
+  var comparison = Comparison.new(["a", "b"], 100, Options { max_calls: 5 })
+  batches = comparison.drive(batch => {
     batch.calls * 100_000_000 + if batch.number == 0 { 1_000_000_000 } else { 0 }
   })
 
   expect comparison.report().costs_ns.map(cost => cost.value) == [1e8, 1e8]
+  expect comparison.report().verdict() == :inconclusive
+  measured = batches.filter(batch => batch.place is not none)
+  expect Set.of(measured.map(batch => batch.calls)) == Set.of([1, 2, 4, 5])
 }
 
 test "extra calls stop at the limit" {

@@ -21,7 +21,9 @@ const attempts_at_limit = 5
 const short_divisor = 10
 
 pub type Nanoseconds = Int where it >= 0
-pub type CallLimit = Int where it >= long_factor
+
+// The smallest long batch has to have room for an extra call, or batch sizes couldn't vary.
+pub type CallLimit = Int where it >= long_factor + 1
 
 // The calls in a candidate's short and long batches.
 pub data Sizes { short: Int, long: Int } where 1 <= short < long

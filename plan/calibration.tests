@@ -36,7 +36,7 @@ test "one stall doesn't settle on batches that are too small" {
 test "four wild readings don't make a candidate unmeasurable, whatever the limit" (
   wild: [(u8, Nanoseconds); 4],
 ) {
-  (cost, max_calls) = each((1000, 4), (1000, 7), (1000, 8), (500, 8), (10, 403), (10, 1 << 40))
+  (cost, max_calls) = each((1000, 5), (1000, 7), (1000, 8), (500, 8), (10, 403), (10, 1 << 40))
   outcome = calibrate(max_calls, (number, calls) => {
     wild.first_where(((at, _)) => at % 32 == number)?.1 else cost * calls
   })
@@ -57,5 +57,5 @@ test "the largest batches that the limit allows are tried" {
 
 test "calls that take no time are unmeasurable" {
   reading = each(0, 25, Int.max_value())
-  expect calibrate(each(4, 1 << 40, Int.max_value()), (_, _) => reading) == :unmeasurable
+  expect calibrate(each(5, 1 << 40, Int.max_value()), (_, _) => reading) == :unmeasurable
 }

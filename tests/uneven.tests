@@ -70,7 +70,6 @@ test "the ranges hold whatever the period of a candidate's slow calls" {
   expect reports.count(report => report.verdict_between(0, 1) is :winner(_)) <= allowed_misses
 }
 
-// Only a limit of 4 calls leaves no choice of sizes.
 test "the ranges hold when a long batch is as large as the limit allows" {
   (max_calls, period) = each((8, 10), (16, 20))
   writer = Writer { call_ns: 800_000 / max_calls, flush_ns: 5_000_000, period }
