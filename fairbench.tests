@@ -283,6 +283,37 @@ test "a stall that outweighs all the work leaves the report inconclusive" {
   expect found.verdict() == :inconclusive
 }
 
+// A call takes 1,000 ns for a, and 100 ns for b. The machine pauses once, in b's first measured
+// batch of that length.
+fn with_pause(length: schedule.Length, pause_ns: Int) -> Comparison {
+  var comparison = Comparison.new(["a", "b"], resolution_ns: 100), has_paused = false
+  _ = comparison.drive(batch => {
+    elapsed_ns = 25 + [1000, 100][batch.candidate] * batch.calls
+    if has_paused or batch.candidate != 1 or batch.place is none { return elapsed_ns }
+    has_paused = is_short(batch) == (length is :short)
+    if has_paused { elapsed_ns + pause_ns } else { elapsed_ns }
+  })
+
+  expect comparison.completed_rounds() == comparison.planned_rounds
+  comparison
+}
+
+test "a pause that swamps a winner's cost isn't blamed on its code" {
+  expect with_pause(:short, 500_000_000).report() fails error
+    and "{error}"
+      == `the timing of "b" was swamped by a pause or other noise. Run the comparison again`
+}
+
+test "the same pause in a long batch leaves a report with no winner" {
+  found = with_pause(:long, 500_000_000).report()
+  expect found.costs_ns[1].value.to_fixed(2) == "439.08" and found.verdict() == :inconclusive
+}
+
+test "a shorter pause leaves a report with its winner" {
+  found = with_pause(:short, 100_000_000).report()
+  expect found.costs_ns[1].value.to_fixed(2) == "32.18" and found.verdict() == :winner(1)
+}
+
 // The costs of those two blocks cancel, and are so large that an F64 loses the work beside them.
 test "a candidate doesn't win with a cost that was rounded away" {
   var comparison = Comparison.new(["a", "b"], 1, Options { ..brief, blocks: 2, confidence: 5e-324 })
