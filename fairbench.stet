@@ -332,6 +332,15 @@ pub fn Comparison.report(self) -> Report fails ReportError {
     }
   }
 
+  // A candidate's code isn't blamed if the clock timed every block and its work plainly showed.
+  claim if @stage is :measuring(measured) and fails :unmeasurable(name) {
+    any candidate, own_name in @names {
+      own_name == name
+        and (measured.too_brief[candidate]
+          or 4 * measured.working_blocks[candidate] <= 3 * @options.blocks)
+    }
+  }
+
   // Nothing is ever called faster at no cost at all.
   claim if succeeds {
     every first in 0..@names.size {

@@ -314,6 +314,23 @@ test "a shorter pause leaves a report with its winner" {
   expect found.costs_ns[1].value.to_fixed(2) == "32.18" and found.verdict() == :winner(1)
 }
 
+test "no pause, wherever it falls in the rounds, gets a sound candidate called unmeasurable" {
+  count = each(2, 3)
+  block = each(0, 29)
+  paused = each(0..count * schedule.rounds_per_block(count))
+  pause_ns = each(1_000_000, 500_000_000, 3_600_000_000_000)
+  var comparison = Comparison.new(List.filled_by(count, i => "{i}"), resolution_ns: 100)
+  _ = comparison.drive(batch => {
+    is_paused = batch.place == Place { block, round: paused / count, position: paused % count }
+    25 + [1000, 100, 1][batch.candidate] * batch.calls + if is_paused { pause_ns } else { 0 }
+  })
+
+  _ = comparison.report() catch error {
+    expect error is not :unmeasurable(_) | :unfinished
+    return
+  }
+}
+
 // The costs of those two blocks cancel, and are so large that an F64 loses the work beside them.
 test "a candidate doesn't win with a cost that was rounded away" {
   var comparison = Comparison.new(["a", "b"], 1, Options { ..brief, blocks: 2, confidence: 5e-324 })
