@@ -12,12 +12,14 @@ None.
 6. A fixed overhead on each batch doesn't count toward the cost of a call.
 7. No reading is counted twice, or for a batch that wasn't asked for.
 8. Every `max_calls` that's allowed lets each candidate's measured batches vary in size.
+9. A candidate is called disturbed only if its work showed in over three quarters of the blocks, and no candidate is unmeasurable.
 
 ## Other rules
 - The cost per call is the mean, and no reading is dropped as an outlier, since a rare slow call may be the candidate's own work. So a busy machine widens the ranges.
 - A candidate whose batches never outgrow the clock ends the comparison at once, with an error that names it.
 - No candidate is calibrated again. One that speeds up more than tenfold after calibration may fall under 10 ticks, and be refused.
 - A cost that noise makes negative is reported as 0, unless that candidate would win a pair, and then the report is refused. If both costs of a pair are 0, their ratio is 1, with a range from 0 to infinity.
+- If several candidates are unmeasurable, the error names the first that had a brief batch or block, or else the first of them. If several are disturbed, it names the first.
 - A candidate's ratio to itself is exactly 1.
 - A printed pair has the costlier candidate on top, with enough digits to show that a winner's range excludes 1.
 - A comparison is refused if an Int can't count its rounds.

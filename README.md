@@ -45,7 +45,7 @@ Times are in nanoseconds, and a candidate is an index into the names.
 | `comparison.next()` | Returns the batch to time, or none at the end. |
 | `comparison.record(batch, elapsed_ns)` | Takes the whole batch's time. It fails for any other batch, or a negative time. |
 | `comparison.planned_rounds`, `completed_rounds()` | Show progress. |
-| `comparison.report()` | Fails with `:unfinished` before the last round, or `:unmeasurable(name)` if a candidate's batches never grew long enough, or its measured work couldn't be timed (step 5). |
+| `comparison.report()` | Fails with `:unfinished` before the last round, or `:unmeasurable(name)` if a candidate's batches never grew long enough, or its measured work couldn't be timed (step 5). It fails with `:disturbed(name)` if a pause or other noise swamped a winner's cost, and then you only need to run the comparison again. |
 | `report.costs_ns[a]`, `report.ratio(a, b)` | An `Estimate { value, low, high }` of a's cost, or of a's divided by b's. A ratio's `high` is infinite if b's cost can't be told from zero. |
 | `report.verdict_between(a, b)` | `:winner(candidate)` or `:inconclusive`, which doesn't mean equal. |
 | `report.verdict()` | The same, for a candidate that beats all the others. |
@@ -63,7 +63,7 @@ Times are in nanoseconds, and a candidate is an index into the names.
 2. **Rounds.** A round has one batch of each of the n candidates. A block has 2n rounds, or 4n if n is odd, in shuffled order. It's a Williams design at each batch size, which balances both positions and who follows whom in a round. Each batch gets a random number of extra calls, up to half a short batch's, so that periodic work such as a flush on every tenth call can't fall in step with the blocks. Near `max_calls`, calls are taken away instead.
 3. **Fit.** A candidate's cost in a block is the slope of time against calls, which leaves out fixed overhead.
 4. **Ranges.** Each block is one sample. Costs get Student's t intervals, and ratios get Fieller's, paired by block. Both are corrected for how many there are (Bonferroni), and widened by a tick for each reading.
-5. **The clock again,** since a candidate's work can vanish after calibration. There's no report if one of its long batches took under 10 ticks, or if all its batches in some block were less than 10 ticks apart. Nor is there one if it would beat another candidate, though on average its long batches didn't outlast its short ones by 10 ticks, or though its cost may be only noise. That's when its range reaches 0, and in a quarter or more of the blocks its fastest long batch didn't outlast its fastest short one by 10 ticks. Every planned round is still run first.
+5. **The clock again,** since a candidate's work can vanish after calibration. There's no report if one of its long batches took under 10 ticks, or if all its batches in some block were less than 10 ticks apart. Nor is there one if it would beat another candidate, though on average its long batches didn't outlast its short ones by 10 ticks, or though its cost may be only noise. That's when its range reaches 0, and in a quarter or more of the blocks its fastest long batch didn't outlast its fastest short one by 10 ticks. Every planned round is still run first. The error is `:disturbed` for a candidate whose mean is too small, though its work showed in over three quarters of the blocks, and otherwise `:unmeasurable`. An unmeasurable candidate is named before a disturbed one.
 
 The ranges assume that blocks are roughly independent and normal, and they describe this run. They can't see a bias that lasts throughout it, such as code layout. Your own loop counts as part of a call. If a result is inconclusive, run one longer comparison, since repeating until there's a winner will find false ones.
 
@@ -76,6 +76,7 @@ The ranges assume that blocks are roughly independent and normal, and they descr
 - Calibration accepts sizes exactly when they pass the test in step 1, on that candidate's own readings. Each candidate is then measured at its own sizes, give or take half a short batch, and no batch has more than `max_calls`.
 - Under every limit that's allowed, a round's random draw can change the calls in each candidate's batches. That the draws do vary is only tested.
 - A finished comparison has a report exactly when it passes step 5, and otherwise its error names a candidate that the clock couldn't time. So no winner has a cost of 0. This is checked on every call of `report()`: batches that became too brief are still run, but never reported.
+- A candidate is called disturbed only if it would win a pair with a mean cost that's too small for the clock, its work showed in over three quarters of the blocks, and no candidate is unmeasurable. Once the rounds are done, one whose work showed that often is called unmeasurable only if a batch or a block of it was too brief.
 - A measured reading counts once, for the candidate and the size that were asked for. A block's cost is fitted from equally many short and long batches, so adding the same overhead to each leaves it exactly the same. A block's short rounds draw as many extra calls as its long ones, but that those cancel in the fit is only tested.
 - Each range is made from its own candidates' block costs and clock errors. With n candidates, the risk is split among n costs or n(n - 1)/2 pairs, and there's one degree of freedom fewer than there are blocks.
 
@@ -86,6 +87,6 @@ The proofs cover calls that return. They stop at the formulas: they say what goe
 - That the ranges hold as often as they say, on simulated machines with jitter, warm-up, drift, stalls, a coarse clock and cold caches, and for candidates with periodic slow calls.
 - That vanished work seldom wins behind a noisy overhead, and that a candidate with random slow calls is seldom refused.
 - That a pair gets the same verdict in either order, and the balance of who follows whom.
-- The default options, which comparisons `new` refuses, and the printed text, including which name it prints as the winner.
+- The default options, which comparisons `new` refuses, which of several candidates with the same error is named, and the printed text, including which name it prints as the winner.
 
 The ranges of the resolution, the options and a candidate's index are checked at run time, and breaking one panics. Nothing checks the tick that you state. And if the overhead varies by far more than 10 ticks, work that vanished after calibration can still get past step 5 by luck, in about 2% of such noisy comparisons with the default options, and in more with few blocks. With two or five blocks, it passes in about one in five.

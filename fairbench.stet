@@ -67,7 +67,7 @@ pub data Batch {
 
 pub type SetupError = too_few_candidates | duplicate_name(Text) | too_many_rounds
 pub type RecordError = unexpected_batch | negative_reading(Int)
-pub type ReportError = unfinished | unmeasurable(Text)
+pub type ReportError = unfinished | unmeasurable(Text) | disturbed(Text)
 
 SetupError is Shown {
   fn text(self) -> LogLine {
@@ -93,6 +93,10 @@ ReportError is Shown {
     match self {
       :unfinished => "the planned rounds haven't all been run"
       :unmeasurable(name) => "{name} is too fast to time within Options.max_calls, or became so after calibration. Its work may have been optimized away, or lost in noise"
+      :disturbed(name) => {
+        quoted: LogLine = "{name}"  // A plain word is only quoted at the start of a line.
+        "the timing of {quoted} was swamped by a pause or other noise. Run the comparison again"
+      }
     }
   }
 }
@@ -310,9 +314,12 @@ pub fn Comparison.completed_rounds(self) -> Int {
 pub fn Comparison.report(self) -> Report fails ReportError {
   // It's refused only while rounds remain, or if the clock couldn't time a candidate.
   claim if @stage is :measuring(measured) and @completed_rounds() == @planned_rounds {
-    succeeds
-      == (not measured.too_brief.has(true)
-        and untimed_winner(report.analyze(@names, measured, @options.confidence), measured) is none)
+    if report.analyze(@names, measured, @options.confidence) returns found {
+      succeeds
+        == (not measured.too_brief.has(true) and every candidate in 0..@names.size {
+          not is_untimed_winner(found, measured, candidate)
+        })
+    }
   } else {
     fails
   }
@@ -320,15 +327,13 @@ pub fn Comparison.report(self) -> Report fails ReportError {
   // The error names the candidate that's at fault.
   claim if @stage is :unmeasurable(stopped) { fails :unmeasurable(name) and name == stopped }
   claim if fails :unfinished { @completed_rounds() != @planned_rounds }
+  claim if fails :disturbed(_) { @completed_rounds() == @planned_rounds }
   claim if @stage is :measuring(measured) and fails :unmeasurable(name) {
-    any candidate, own_name in @names {
-      own_name == name
-        and (measured.too_brief[candidate]
-          or not is_timed(
-            report.analyze(@names, measured, @options.confidence),
-            measured,
-            candidate,
-          ))
+    if report.analyze(@names, measured, @options.confidence) returns found {
+      any candidate, own_name in @names {
+        own_name == name
+          and (measured.too_brief[candidate] or is_untimed_winner(found, measured, candidate))
+      }
     }
   }
 
@@ -338,6 +343,19 @@ pub fn Comparison.report(self) -> Report fails ReportError {
       own_name == name
         and (measured.too_brief[candidate]
           or 4 * measured.working_blocks[candidate] <= 3 * @options.blocks)
+    }
+  }
+
+  // A candidate is only called disturbed if its work showed, and no candidate is unmeasurable.
+  claim if @stage is :measuring(measured) and fails :disturbed(name) {
+    if report.analyze(@names, measured, @options.confidence) returns found {
+      not measured.too_brief.has(true)
+        and (any candidate, own_name in @names {
+          own_name == name and is_untimed_winner(found, measured, candidate)
+        })
+        and every candidate in 0..@names.size {
+          if is_untimed_winner(found, measured, candidate) { showed_its_work(measured, candidate) }
+        }
     }
   }
 
@@ -362,7 +380,11 @@ pub fn Comparison.report(self) -> Report fails ReportError {
     :measuring(measured) if measured.is_finished() => {
       if measured.too_brief.find(true) is some(candidate) { fail :unmeasurable(@names[candidate]) }
       found = report.analyze(@names, measured, @options.confidence)
-      if untimed_winner(found, measured) is some(named) { fail :unmeasurable(@names[named]) }
+      flaws = List.filled_by(@names.size, candidate => flaw_in_win(found, measured, candidate))
+
+      // Running again won't cure an unmeasurable candidate, so it's named first.
+      if flaws.find(:unmeasurable) is some(named) { fail :unmeasurable(@names[named]) }
+      if flaws.find(:disturbed) is some(named) { fail :disturbed(@names[named]) }
       found
     }
     :calibrating(_) | :measuring(_) => fail :unfinished
@@ -370,37 +392,44 @@ pub fn Comparison.report(self) -> Report fails ReportError {
   }
 }
 
-// Finds a candidate that beats another with a cost that's too small for the clock, or only noise.
-// That's how work that has vanished looks, if a noisy overhead keeps its batches from reading
-// alike.
-fn untimed_winner(found: Report, measured: Measurement) -> Size? {
-  proved require found.names.size == measured.plan.sizes.size
+type Flaw = unmeasurable | disturbed
 
-  claim if result is some(named) {
-    named < found.names.size and not is_timed(found, measured, named) and wins_a_pair(found, named)
-  } else {
-    every candidate in 0..found.names.size {
-      is_timed(found, measured, candidate) or not wins_a_pair(found, candidate)
-    }
+// Says what's wrong, if the candidate beats another with a cost that's too small for the clock, or
+// only noise. That's how work that has vanished looks, if a noisy overhead keeps its batches from
+// reading alike. But if its work showed steadily, then a pause has swamped it.
+fn flaw_in_win(found: Report, measured: Measurement, candidate: Size) -> Flaw? {
+  proved require found.names.size == measured.plan.sizes.size and candidate < found.names.size
+
+  claim (result is not none) == is_untimed_winner(found, measured, candidate)
+  claim if result is some(flaw) { (flaw is :disturbed) == showed_its_work(measured, candidate) }
+  claim if result is none and measured.plan.resolution_ns >= 1 {
+    if wins_a_pair(found, candidate) { found.costs_ns[candidate].value > 0.0 }
   }
 
-  for candidate in 0..found.names.size {
-    // Stalls can stretch a sound cost's range down to 0, but they seldom hide a block's work.
-    cost = found.costs_ns[candidate]
-    is_steady = 4 * measured.working_blocks[candidate] > 3 * measured.plan.blocks
-    if cost.value >= measured.plan.least_cost_ns(candidate) and (cost.low > 0.0 or is_steady) {
-      continue
-    }
+  // Stalls can stretch a sound cost's range down to 0, but they seldom hide a block's work.
+  cost = found.costs_ns[candidate]
+  is_steady = 4 * measured.working_blocks[candidate] > 3 * measured.plan.blocks
+  if cost.value >= measured.plan.least_cost_ns(candidate) and (cost.low > 0.0 or is_steady) {
+    return none
+  }
 
-    for other in 0..found.names.size {
-      if found.verdict_between(candidate, other) == :winner(candidate)
-          or found.verdict_between(other, candidate) == :winner(candidate) {
-        return candidate
-      }
+  for other in 0..found.names.size {
+    if found.verdict_between(candidate, other) == :winner(candidate)
+        or found.verdict_between(other, candidate) == :winner(candidate) {
+      return if is_steady { :disturbed } else { :unmeasurable }
     }
   }
 
   none
+}
+
+spec fn is_untimed_winner(found: Report, measured: Measurement, candidate: Size) -> Bool {
+  wins_a_pair(found, candidate) and not is_timed(found, measured, candidate)
+}
+
+// Whether the candidate's work showed in over three quarters of the blocks.
+spec fn showed_its_work(measured: Measurement, candidate: Size) -> Bool {
+  measured.working_blocks.get(candidate) is some(count) and 4 * count > 3 * measured.plan.blocks
 }
 
 // Whether the candidate's cost puts its long batches ten ticks beyond its short ones, and isn't
@@ -409,7 +438,7 @@ spec fn is_timed(found: Report, measured: Measurement, candidate: Size) -> Bool 
   found.costs_ns.get(candidate) is some(cost)
     and measured.plan.sizes.get(candidate) is some(sizes)
     and cost.value >= 10.0 * F64(measured.plan.resolution_ns) / F64(sizes.long - sizes.short)
-    and (cost.low > 0.0 or 4 * measured.working_blocks[candidate] > 3 * measured.plan.blocks)
+    and (cost.low > 0.0 or showed_its_work(measured, candidate))
 }
 
 spec fn wins_a_pair(found: Report, candidate: Size) -> Bool {

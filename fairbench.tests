@@ -299,7 +299,9 @@ fn with_pause(length: schedule.Length, pause_ns: Int) -> Comparison {
 }
 
 test "a pause that swamps a winner's cost isn't blamed on its code" {
-  expect with_pause(:short, 500_000_000).report() fails error
+  comparison = with_pause(:short, 500_000_000)
+  expect comparison.report() fails :disturbed("b")
+  expect comparison.report() fails error
     and "{error}"
       == `the timing of "b" was swamped by a pause or other noise. Run the comparison again`
 }
@@ -326,9 +328,58 @@ test "no pause, wherever it falls in the rounds, gets a sound candidate called u
   })
 
   _ = comparison.report() catch error {
-    expect error is not :unmeasurable(_) | :unfinished
+    expect error is :disturbed(_)
     return
   }
+}
+
+// How a candidate's measured batches go. In calibration, each takes 100 ns a call, except that a
+// slow one always takes 1,000 ns.
+type Fate = slow | paused | noisy | idle
+
+fn with_fates(fates: [Fate]) -> Comparison {
+  names: List<Text> = ["a", "b", "c", "d"]
+  var comparison = Comparison.new(copy names[..fates.size], 100), has_paused = Set<Size>()
+  _ = comparison.drive(batch => {
+    fate = fates[batch.candidate]
+    plain_ns = 25 + batch.calls * if fate is :slow { 1000 } else { 100 }
+    place = batch.place else return plain_ns
+    match fate {
+      :slow => plain_ns
+      :paused => plain_ns
+        + if is_short(batch) and has_paused.add(batch.candidate) { 500_000_000 } else { 0 }
+      :noisy => if is_short(batch) == (place.block < 12) { 150_000 } else { 50_000 }
+      :idle => 25
+    }
+  })
+
+  comparison
+}
+
+test "an unmeasurable candidate is named before a disturbed one, and otherwise the first" {
+  expect with_fates([:slow, :idle]).report() fails :unmeasurable("b")
+  expect with_fates([:slow, :paused, :slow]).report() fails :disturbed("b")
+  expect with_fates([:slow, :paused, :noisy]).report() fails :unmeasurable("c")
+  expect with_fates([:slow, :noisy, :paused]).report() fails :unmeasurable("b")
+  expect with_fates([:slow, :paused, :idle]).report() fails :unmeasurable("c")
+  expect with_fates([:slow, :noisy, :idle]).report() fails :unmeasurable("c")
+  expect with_fates([:slow, :paused, :noisy, :noisy]).report() fails :unmeasurable("c")
+  expect with_fates([:slow, :slow, :paused, :paused]).report() fails :disturbed("c")
+}
+
+// All its short batches stall in those blocks, which outweighs its work in the others.
+test "a candidate is only disturbed if its work showed in over three quarters of the blocks" {
+  (stalled_blocks, wanted) =
+    each((4, ReportError.disturbed("b")), (5, ReportError.unmeasurable("b")))
+  var comparison = Comparison.new(["a", "b"], 100, Options { blocks: 20 })
+  _ = comparison.drive(batch => {
+    is_stalled = batch.place is some(place) and place.block < stalled_blocks and is_short(batch)
+    25
+      + [1000, 100][batch.candidate] * batch.calls
+      + if batch.candidate == 1 and is_stalled { 20_000_000 } else { 0 }
+  })
+
+  expect comparison.report() fails error and error == wanted
 }
 
 // The costs of those two blocks cancel, and are so large that an F64 loses the work beside them.
@@ -375,10 +426,16 @@ test "any measured readings are too brief, or give a report whose estimates are 
   unchecked = report.analyze(comparison.names, measured, confidence)
   if too_brief.is_empty() and unchecked.verdict() is :winner(ahead) {
     found_cost = unchecked.costs_ns[ahead]
-    is_noise = found_cost.low == 0.0 and [0, 1, 2].any(block => {
-      fastest[(ahead, block, true)] - fastest[(ahead, block, false)] < 10
+    has_shown_work = [0, 1, 2].all(block => {
+      fastest[(ahead, block, true)] - fastest[(ahead, block, false)] >= 10
     })
 
+    if found_cost.value < 10.0 / 3.0 and has_shown_work {
+      expect comparison.report() fails :disturbed(name) and name == comparison.names[ahead]
+      return
+    }
+
+    is_noise = found_cost.low == 0.0 and not has_shown_work
     if found_cost.value < 10.0 / 3.0 or is_noise { too_brief.push(ahead) }
   }
 
@@ -401,6 +458,7 @@ test "each error says what went wrong" {
   expect "{SetupError.too_many_rounds}".contains("Options.blocks")
   expect "{RecordError.unexpected_batch}" == "the comparison isn't waiting for that batch"
   expect "{RecordError.negative_reading(-3)}" == "a batch can't take -3 ns"
+  expect "{ReportError.disturbed("merge sort")}".starts_with(`the timing of "merge sort" was`)
   expect "{ReportError.unfinished}" == "the planned rounds haven't all been run"
   expect "{ReportError.unmeasurable("sort")}".starts_with(`"sort" is too fast to time`)
 }
