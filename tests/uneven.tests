@@ -18,9 +18,11 @@ fn Writer.time(edit self, calls: Int) -> Int {
   calls * @call_ns + flushes * @flush_ns
 }
 
-// The writer is candidate 0. Each call of the others takes exactly its mean.
-fn against_its_equals(take writer: Writer, count: Size, options: Options) -> Report {
-  var comparison = Comparison.new(List.filled_by(count, i => "{i}"), tick, options)
+// The writer is candidate 0. Each call of the others takes exactly its mean. Returns the comparison
+// at its end, and how many batches it asked for.
+fn run_with_equals(take writer: Writer, count: Size, options: Options) -> (Comparison, Int) {
+  names: List<Text> = ["writer", "rival", "another"]
+  var comparison = Comparison.new(copy names[..count], tick, options), batches = 0
   while comparison.next() is some(batch) {
     work_ns = if batch.candidate == 0 {
       writer.time(batch.calls)
@@ -29,9 +31,14 @@ fn against_its_equals(take writer: Writer, count: Size, options: Options) -> Rep
     }
 
     comparison.record(batch, overhead_ns + work_ns)
+    batches += 1
   }
 
-  comparison.report()
+  (comparison, batches)
+}
+
+fn against_its_equals(take writer: Writer, count: Size, options: Options) -> Report {
+  run_with_equals(writer, count, options).0.report()
 }
 
 test "a writer that flushes every tenth call doesn't lose to its equal" {
@@ -89,6 +96,19 @@ test "a writer seldom loses to its equal under the least limit that's allowed" {
   })
 
   expect reports.count(report => report.verdict() is :winner(_)) <= 12
+}
+
+// Calibration reads 6 ms for one call and 4 ms for four, five times over.
+test "a writer that a small limit can't time is told that it may be too uneven" {
+  writer = slow_writer(first_flush: 1)
+  expect against_its_equals(writer, 2, Options { max_calls: 16 }).verdict() == :inconclusive
+
+  (comparison, batches) = run_with_equals(writer, 2, Options { max_calls: 5 })
+  expect batches == 10
+  expect comparison.report() fails :unmeasurable("writer")
+  expect comparison.report() fails error
+    and "{error}"
+      == `"writer" is too fast or too uneven to time within Options.max_calls, or became so after calibration. Raise that limit if you set one, and check that its work isn't optimized away`
 }
 
 // Calibration can be lucky five times running, so a few are still refused.
