@@ -111,6 +111,26 @@ test "a writer that a small limit can't time is told that it may be too uneven" 
       == `"writer" is too fast or too uneven to time within Options.max_calls, or became so after calibration. Raise that limit if you set one, and check that its work isn't optimized away`
 }
 
+test "a writer that a small limit can't time is told to raise it, which gets it a report" {
+  var refusals = 0
+  for max_calls in [5, 7, 8, 12] {
+    for period in 2..=25 {
+      for calls_made in 0..period {
+        writer = Writer { call_ns: 1_000_000, flush_ns: 5_000_000, period, calls_made }
+        (comparison, _) = run_with_equals(writer, 2, Options { max_calls })
+        _ = comparison.report() catch error {
+          expect error == :unmeasurable("writer")
+          expect "{error}".contains("too uneven") and "{error}".contains("Raise that limit")
+          expect against_its_equals(writer, 2, Options {}) succeeds
+          refusals += 1
+        }
+      }
+    }
+  }
+
+  expect refusals >= 1
+}
+
 // Calibration can be lucky five times running, so a few are still refused.
 test "a candidate whose calls are slow at random seldom gets no report" {
   one_in = each(2, 3, 5, 10, 100)
