@@ -55,7 +55,7 @@ Times are in nanoseconds, and a candidate is an index into the names.
 | `blocks` | 30 | Blocks of rounds to measure, at least 2. Raise it for narrower ranges, and lower it for slow candidates. |
 | `confidence` | 0.95 | The chance that all the ratios' ranges hold together, and likewise all the costs'. |
 | `min_batch_ns` | 2 ms | How much longer a long batch must take than a short one. At least 100 ticks are always required. Raising it also lengthens the warm-up. |
-| `max_calls` | 2^40 | The most calls in one batch, at least 5. |
+| `max_calls` | 2^40 | The most calls in one batch, at least 5. A candidate with occasional slow calls may be refused under a small limit. |
 | `seed` | 0 | Decides the order of the rounds in each block, and their extra calls. |
 
 ## How it works

@@ -92,7 +92,7 @@ ReportError is Shown {
   fn text(self) -> LogLine {
     match self {
       :unfinished => "the planned rounds haven't all been run"
-      :unmeasurable(name) => "{name} is too fast to time within Options.max_calls, or became so after calibration. Its work may have been optimized away, or lost in noise"
+      :unmeasurable(name) => "{name} is too fast or too uneven to time within Options.max_calls, or became so after calibration. Raise that limit if you set one, and check that its work isn't optimized away"
       :disturbed(name) => {
         quoted: LogLine = "{name}"  // A plain word is only quoted at the start of a line.
         "the timing of {quoted} was swamped by a pause or other noise. Run the comparison again"

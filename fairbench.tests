@@ -460,5 +460,7 @@ test "each error says what went wrong" {
   expect "{RecordError.negative_reading(-3)}" == "a batch can't take -3 ns"
   expect "{ReportError.disturbed("merge sort")}".starts_with(`the timing of "merge sort" was`)
   expect "{ReportError.unfinished}" == "the planned rounds haven't all been run"
-  expect "{ReportError.unmeasurable("sort")}".starts_with(`"sort" is too fast to time`)
+  expect "{ReportError.unmeasurable("sort")}".starts_with(
+    `"sort" is too fast or too uneven to time`
+  )
 }
