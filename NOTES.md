@@ -1,7 +1,7 @@
 # Notes
 
 ## Open questions
-None.
+- Should batch sizes vary by more when they're small? With one or two calls in a short batch, a round adds at most one, and some periods of slow calls then stay nearly in step with the blocks. With the default options, a writer whose calls take 1 ms, and which flushes for 5 ms on every 11th, gets a false winner against its equal in up to 24% of comparisons, depending on its first flush. With a period of 22 it's up to 15%. It's left so, since a cure would change the batches and reports that callers get today.
 
 ## Rules that must always hold
 1. Within a completed block of rounds, every candidate occupies every position equally often.
