@@ -1,7 +1,7 @@
 # Notes
 
 ## Open questions
-- Should batch sizes vary by more when they're small? With one or two calls in a short batch, a round adds at most one, and some periods of slow calls then stay nearly in step with the blocks. With the default options, a writer whose calls take 1 ms, and which flushes for 5 ms on every 11th, gets a false winner against its equal in up to 24% of comparisons, depending on its first flush. With a period of 22 it's up to 15%. It's left so, since a cure would change the batches and reports that callers get today.
+None.
 
 ## Rules that must always hold
 1. Within a completed block of rounds, every candidate occupies every position equally often.
@@ -13,6 +13,9 @@
 7. No reading is counted twice, or for a batch that wasn't asked for.
 8. Every `max_calls` that's allowed lets each candidate's measured batches vary in size.
 9. A candidate is called disturbed only if its work showed in over three quarters of the blocks, and no candidate is unmeasurable.
+10. A check passes only if every cost was timed, and no candidate's range against the baseline reaches above 1 + margin.
+11. A regressed candidate always loses its pair with the baseline, and an improved one always wins it.
+12. Without a baseline there's no check, and the margin has no effect. With one, which candidate it is changes no batch, range, winner or refusal.
 
 ## Other rules
 - The cost per call is the mean, and no reading is dropped as an outlier, since a rare slow call may be the candidate's own work. So a busy machine widens the ranges.
@@ -23,3 +26,9 @@
 - A candidate's ratio to itself is exactly 1.
 - A printed pair has the costlier candidate on top, with enough digits to show that a winner's range excludes 1.
 - A comparison is refused if an Int can't count its rounds.
+- Small batches vary by no more than large ones do, which is half a short batch, rounded up. The owner accepts the false winners that this leaves for some periods of slow calls.
+- A baseline's name has to match exactly. At the start, too few candidates, a duplicate name and too many rounds are refused first, then an unknown baseline, and then a margin that's too fine.
+- A margin that's out of range is refused even without a baseline.
+- An untimed cost that would win a pair gets no report, and so no finding. Only one that wins no pair is found undecided.
+- A printed finding has the baseline as its divisor. Its numbers have three decimals, or the fewest more at which neither end rounds to the same number as 1 + margin does, unless it equals that limit.
+- The margin is printed as a percentage rounded to two decimals, and suggested blocks are printed without commas.
