@@ -15,6 +15,7 @@ pub module
 import ./plan/calibration { Calibration, Sizes }
 import ./plan/measurement { Measurement, Plan }
 import ./plan/schedule
+import ./stats/check
 import ./stats/estimate
 import ./stats/report
 
@@ -26,6 +27,10 @@ pub type Verdict = report.Verdict
 // Calibration makes a long batch outlast a short one by at least this many of the clock's ticks.
 const min_ticks = 100
 
+// With a baseline, the margin's share of that time also has to span this many ticks. Otherwise the
+// ticks alone could outweigh the margin, however many blocks were run.
+const ticks_per_margin = 20.0
+
 // The length of the clock's tick, in nanoseconds. It's safe to overstate it.
 pub type Resolution = Int where 1 <= it <= Int.max_value() / min_ticks
 
@@ -33,6 +38,7 @@ pub type Resolution = Int where 1 <= it <= Int.max_value() / min_ticks
 pub type BlockCount = Size where it >= 2
 pub type CallLimit = calibration.CallLimit
 pub type Confidence = report.Confidence
+pub type Margin = check.Margin
 pub type Nanoseconds = calibration.Nanoseconds
 
 pub data Options {
@@ -42,7 +48,7 @@ pub data Options {
   // How likely it should be that the ranges of all the ratios hold, and likewise of all the costs.
   confidence: Confidence = 0.95,
 
-  // How much longer a long batch has to take than a short one, if that's more than 100 ticks.
+  // How much longer a long batch has to take than a short one, if the clock doesn't need more.
   min_batch_ns: Nanoseconds = 2_000_000,
 
   // The most calls that a batch may have.
@@ -50,6 +56,12 @@ pub data Options {
 
   // Decides the order of the rounds within each block, and their extra calls.
   seed: Int = 0,
+
+  // The name of a candidate to check the others against.
+  baseline: Text? = none,
+
+  // By what fraction a candidate may be slower than the baseline. It has no effect without one.
+  margin: Margin = 0.05,
 }
 
 // A request to call one candidate `calls` times in a row, and to time them together.
@@ -65,7 +77,13 @@ pub data Batch {
   place: Place?,
 }
 
-pub type SetupError = too_few_candidates | duplicate_name(Text) | too_many_rounds
+pub type SetupError =
+  | too_few_candidates
+  | duplicate_name(Text)
+  | too_many_rounds
+  | unknown_baseline(Text)
+  | margin_too_fine
+
 pub type RecordError = unexpected_batch | negative_reading(Int)
 pub type ReportError = unfinished | unmeasurable(Text) | disturbed(Text)
 
@@ -75,6 +93,9 @@ SetupError is Shown {
       :too_few_candidates => "a comparison needs at least two candidates"
       :duplicate_name(name) => "two candidates are named {name}"
       :too_many_rounds => "Options.blocks asks for more rounds than an Int can count"
+      :unknown_baseline(name) => "{name} is Options.baseline, but no candidate has that name"
+      :margin_too_fine =>
+        "on this clock, Options.margin needs batches of more nanoseconds than an Int can count"
     }
   }
 }
@@ -122,14 +143,23 @@ pub type Comparison {
   pub readonly planned_rounds: Int,
   resolution_ns: Resolution,
   options: Options,
+
+  // The index of the candidate that the options name.
+  baseline: Size?,
+
+  // How much longer calibration makes a long batch than a short one.
+  target_ns: Nanoseconds,
   recorded: Size,
   stage: Stage,
 }
   claim @names.size >= 2
   claim @planned_rounds == @options.blocks * schedule.rounds_per_block(@names.size)
+  claim (@baseline is none) == (@options.baseline is none)
+  claim if @baseline is some(index) { index < @names.size and @options.baseline == @names[index] }
+  claim is_target(@target_ns, @resolution_ns, @options)
   claim if @stage is :calibrating(state) {
     state.settled.size < @names.size
-      and state.current.target_ns == max(@options.min_batch_ns, 100 * @resolution_ns)
+      and state.current.target_ns == @target_ns
       and state.current.max_calls == @options.max_calls
   }
   claim if @stage is :measuring(measured) {
@@ -165,8 +195,45 @@ pub fn Comparison.new(
 
   planned_rounds =
     options.blocks.checked_mul(schedule.rounds_per_block(names.size)) else fail :too_many_rounds
-  stage = calibrating([], resolution_ns, options)
-  Comparison { names, planned_rounds, resolution_ns, options, recorded: 0, stage }
+  baseline = find_baseline(names, options)
+  target_ns = calibration_target(resolution_ns, options) else fail :margin_too_fine
+  stage = calibrating([], target_ns, options.max_calls)
+  Comparison {
+    names,
+    planned_rounds,
+    resolution_ns,
+    options,
+    baseline,
+    target_ns,
+    recorded: 0,
+    stage,
+  }
+}
+
+fn find_baseline(names: [Text], options: Options) -> Size? fails SetupError {
+  name = try options.baseline
+  names.find(name) else fail :unknown_baseline(name)
+}
+
+// Returns none if the time is too large to count.
+fn calibration_target(resolution_ns: Resolution, options: Options) -> Nanoseconds? {
+  claim if result is some(target_ns) { is_target(target_ns, resolution_ns, options) }
+  claim if options.baseline is none { result is not none }
+
+  var ticks = min_ticks
+  if options.baseline is not none {
+    ticks = max(ticks, try (ticks_per_margin / options.margin).ceil().to_int())
+  }
+
+  max(options.min_batch_ns, try ticks.checked_mul(resolution_ns))
+}
+
+// The margin only counts if there's a baseline, and it doesn't matter which candidate that is.
+spec fn is_target(target_ns: Int, tick: Int, options: Options) -> Bool {
+  usual_ns = max(options.min_batch_ns, 100 * tick)
+  if options.baseline is none { return target_ns == usual_ns }
+  (20.0 / options.margin).ceil().to_int() is some(ticks)
+    and target_ns == max(usual_ns, ticks * tick)
 }
 
 // Returns the batch to run now, which stays the same until it's recorded. Returns none when it's
@@ -286,7 +353,7 @@ pub fn Comparison.record(edit self, batch: Batch, elapsed_ns: Int) fails RecordE
 
 // Goes on to calibrate the next candidate, or to the measured rounds if they all have sizes.
 fn Comparison.stage_after(self, take settled: List<Sizes>) -> Stage {
-  if settled.size < @names.size { return calibrating(settled, @resolution_ns, @options) }
+  if settled.size < @names.size { return calibrating(settled, @target_ns, @options.max_calls) }
   plan = Plan {
     sizes: settled,
     blocks: @options.blocks,
@@ -298,9 +365,8 @@ fn Comparison.stage_after(self, take settled: List<Sizes>) -> Stage {
   :measuring(Measurement.new(plan))
 }
 
-fn calibrating(take settled: List<Sizes>, resolution_ns: Resolution, options: Options) -> Stage {
-  target_ns = max(options.min_batch_ns, min_ticks * resolution_ns)
-  :calibrating(Calibrating { settled, current: Calibration.new(target_ns, options.max_calls) })
+fn calibrating(take settled: List<Sizes>, target_ns: Nanoseconds, max_calls: CallLimit) -> Stage {
+  :calibrating(Calibrating { settled, current: Calibration.new(target_ns, max_calls) })
 }
 
 // How many of the planned rounds have been run. It's 0 during calibration.

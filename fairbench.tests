@@ -29,6 +29,8 @@ test "the default options are those in the README" {
     min_batch_ns: 2_000_000,
     max_calls: 1 << 40,
     seed: 0,
+    baseline: none,
+    margin: 0.05,
   }
 }
 
@@ -456,6 +458,9 @@ test "each error says what went wrong" {
   expect "{SetupError.too_few_candidates}" == "a comparison needs at least two candidates"
   expect "{SetupError.duplicate_name("sort")}" == "two candidates are named sort"
   expect "{SetupError.too_many_rounds}".contains("Options.blocks")
+  expect "{SetupError.unknown_baseline("Old")}"
+    == `"Old" is Options.baseline, but no candidate has that name`
+  expect "{SetupError.margin_too_fine}".contains("Options.margin")
   expect "{RecordError.unexpected_batch}" == "the comparison isn't waiting for that batch"
   expect "{RecordError.negative_reading(-3)}" == "a batch can't take -3 ns"
   expect "{ReportError.disturbed("merge sort")}".starts_with(`the timing of "merge sort" was`)
