@@ -19,7 +19,10 @@ import ./stats/check
 import ./stats/estimate
 import ./stats/report
 
+pub type Check = check.Check
 pub type Estimate = estimate.Estimate
+pub type Finding = check.Finding
+pub type Outcome = check.Outcome
 pub type Place = measurement.Place
 pub type Report = report.Report
 pub type Verdict = report.Verdict
@@ -439,7 +442,7 @@ pub fn Comparison.report(self) -> Report fails ReportError {
   // It's made from the measured rounds alone.
   claim if succeeds {
     @stage is :measuring(measured)
-      and identical(result, report.analyze(@names, measured, @options.confidence))
+      and report.has_same_ranges(result, report.analyze(@names, measured, @options.confidence))
   }
 
   match @stage {
@@ -451,7 +454,9 @@ pub fn Comparison.report(self) -> Report fails ReportError {
       // Running again won't cure an unmeasurable candidate, so it's named first.
       if flaws.find(:unmeasurable) is some(named) { fail :unmeasurable(@names[named]) }
       if flaws.find(:disturbed) is some(named) { fail :disturbed(@names[named]) }
-      found
+      baseline = @baseline else return found
+      timed = List.filled_by(@names.size, candidate => has_timed_cost(found, measured, candidate))
+      report.with_check(found, timed, baseline, @options.margin)
     }
     :calibrating(_) | :measuring(_) => fail :unfinished
     :unmeasurable(name) => fail :unmeasurable(name)
@@ -472,21 +477,33 @@ fn flaw_in_win(found: Report, measured: Measurement, candidate: Size) -> Flaw? {
     if wins_a_pair(found, candidate) { found.costs_ns[candidate].value > 0.0 }
   }
 
-  // Stalls can stretch a sound cost's range down to 0, but they seldom hide a block's work.
-  cost = found.costs_ns[candidate]
-  is_steady = 4 * measured.working_blocks[candidate] > 3 * measured.plan.blocks
-  if cost.value >= measured.plan.least_cost_ns(candidate) and (cost.low > 0.0 or is_steady) {
-    return none
-  }
-
+  if has_timed_cost(found, measured, candidate) { return none }
   for other in 0..found.names.size {
     if found.verdict_between(candidate, other) == :winner(candidate)
         or found.verdict_between(other, candidate) == :winner(candidate) {
-      return if is_steady { :disturbed } else { :unmeasurable }
+      return if is_steady(measured, candidate) { :disturbed } else { :unmeasurable }
     }
   }
 
   none
+}
+
+// Whether the candidate's cost is neither too small for the clock nor only noise.
+fn has_timed_cost(found: Report, measured: Measurement, candidate: Size) -> Bool {
+  proved require found.names.size == measured.plan.sizes.size and candidate < found.names.size
+
+  claim result == is_timed(found, measured, candidate)
+
+  // Stalls can stretch a sound cost's range down to 0, but they seldom hide a block's work.
+  cost = found.costs_ns[candidate]
+  cost.value >= measured.plan.least_cost_ns(candidate)
+    and (cost.low > 0.0 or is_steady(measured, candidate))
+}
+
+fn is_steady(measured: Measurement, candidate: Size) -> Bool {
+  proved require candidate < measured.plan.sizes.size
+
+  4 * measured.working_blocks[candidate] > 3 * measured.plan.blocks
 }
 
 spec fn is_untimed_winner(found: Report, measured: Measurement, candidate: Size) -> Bool {

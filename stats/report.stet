@@ -1,6 +1,7 @@
 // The result of a comparison, and the rule for naming a winner.
 
 import ../plan/measurement { Measurement }
+import ./check { Check, Evidence, Margin }
 import ./estimate { Estimate, Series }
 import ./student
 
@@ -18,9 +19,13 @@ pub type Report {
   // Each candidate's mean time for one call, in nanoseconds.
   pub readonly costs_ns: List<Estimate>,
   ratios: List<List<Estimate>>,
+
+  // How the other candidates compare with the baseline, or none if there's no baseline.
+  pub readonly check: Check? = none,
 }
   claim @costs_ns.size == @names.size and @ratios.size == @names.size
   claim every row in @ratios { row.size == @names.size }
+  claim if @check is some(own) { own.findings.size == @names.size }
 
 pub fn analyze(names: [Text], measured: Measurement, confidence: Confidence) -> Report {
   proved require names.size == measured.plan.sizes.size
@@ -90,6 +95,25 @@ fn own_series(measured: Measurement, candidate: Size) -> Series {
     costs: measured.costs.map(block => block[candidate]),
     clock_error: measured.plan.clock_error_ns(candidate),
   }
+}
+
+// Adds a check against the baseline. `timed` says of each candidate whether its cost was timed.
+pub fn with_check(take found: Report, timed: [Bool], baseline: Size, margin: Margin) -> Report {
+  proved require timed.size == found.names.size and baseline < timed.size
+
+  evidence = List.filled_by(timed.size, candidate => {
+    Evidence { range: found.ratio(candidate, baseline), is_timed: timed[candidate] }
+  })
+
+  found.check = check.judge(evidence, baseline, margin)
+  found
+}
+
+// Whether two reports differ in nothing but their checks.
+pub spec fn has_same_ranges(first: Report, second: Report) -> Bool {
+  first.names == second.names
+    and identical(first.costs_ns, second.costs_ns)
+    and identical(first.ratios, second.ratios)
 }
 
 // The cost of `first` divided by that of `second`, so it's below 1 if `first` is faster.

@@ -1,6 +1,6 @@
 // Checks candidates against a baseline, as a caller would.
 
-import fairbench { Batch, Comparison, Confidence, Margin, Options }
+import fairbench { Batch, Check, Comparison, Confidence, Margin, Options, Report }
 
 const tick = 100
 const overhead_ns = 25
@@ -87,8 +87,9 @@ fn on_coarse_clock(options: Options) -> (Comparison, List<Batch>) {
 }
 
 test "on a coarse clock, batches grow until the ticks can't outweigh the margin" {
-  (_, batches) = on_coarse_clock(against_old)
+  (comparison, batches) = on_coarse_clock(against_old)
   expect settled_calls(batches) == 2_097_152
+  expect check_of(comparison.report()).findings == [none, :equivalent]
 }
 
 test "without a baseline, batches on a coarse clock don't grow for the margin" {
@@ -101,4 +102,107 @@ test "without a baseline, batches on a coarse clock don't grow for the margin" {
 test "a limit that leaves batches too brief for the margin ends the comparison" {
   (comparison, _) = on_coarse_clock(Options { ..against_old, max_calls: 1_000_000 })
   expect comparison.report() fails :unmeasurable("old")
+}
+
+fn check_of(report: Report) -> Check { report.check else panic("there's a baseline") }
+
+fn with_costs(names: [Text], costs: [Int], options: Options) -> (Report, List<Batch>) {
+  var comparison = Comparison.new(names, tick, options)
+  batches = drive(edit comparison, batch => overhead_ns + costs[batch.candidate] * batch.calls)
+  (comparison.report(), batches)
+}
+
+test "a candidate that loses by 0.3% is equivalent, and passes" {
+  (report, _) = with_costs(old_and_new, [1000, 1003], against_old)
+  expect report.verdict() == :winner(0)
+  check = check_of(report)
+  expect check.baseline == 0 and check.margin == 0.05
+  expect check.findings == [none, :equivalent] and check.outcome == :passed
+}
+
+test "without a baseline there's no check, whatever the margin" {
+  (report, batches) =
+    with_costs(old_and_new, [1000, 1003], Options { margin: each(0.001, 0.05, 1.0) })
+  expect report.check is none
+  expect "{report}".ends_with("\nFastest: old")
+  (usual_report, usual_batches) = with_costs(old_and_new, [1000, 1003], Options {})
+  expect "{report}" == "{usual_report}" and batches == usual_batches
+}
+
+test "one regression fails a check, and another baseline gets the same batches" {
+  names: List<Text> = ["a", "old", "b"]
+  (report, batches) = with_costs(names, [80, 100, 110], against_old)
+  expect check_of(report).findings == [:improved, none, :regressed]
+  expect check_of(report).outcome == :failed
+
+  (against_b, same_batches) = with_costs(names, [80, 100, 110], Options { baseline: "b" })
+  expect same_batches == batches
+  expect check_of(against_b).findings == [:improved, :improved, none]
+  expect check_of(against_b).outcome == :passed
+}
+
+// A call takes 100 ns, except that new's measured calls take turns between two costs, by block.
+fn alternating(even_ns: Int, odd_ns: Int, margin: Margin, blocks: Size = 30) -> Report {
+  var comparison = Comparison.new(old_and_new, tick, Options { ..against_old, margin, blocks })
+  _ = drive(edit comparison, batch => {
+    if batch.candidate == 1 and batch.place is some(place) {
+      return overhead_ns + [even_ns, odd_ns][place.block % 2] * batch.calls
+    }
+
+    overhead_ns + 100 * batch.calls
+  })
+
+  comparison.report()
+}
+
+test "a range that crosses the upper limit is undecided, until more blocks narrow it" {
+  check = check_of(alternating(90, 110, margin: 0.02))
+  expect check.findings == [none, :undecided] and check.outcome == :undecided
+
+  longer = check_of(alternating(90, 110, margin: 0.02, blocks: 446))
+  expect longer.findings == [none, :equivalent] and longer.outcome == :passed
+}
+
+test "a range that crosses only the lower limit is acceptable, and passes" {
+  report = alternating(87, 107, margin: 0.02)
+  expect report.verdict() == :inconclusive
+  expect check_of(report).findings == [none, :acceptable] and check_of(report).outcome == :passed
+}
+
+// After calibration, a batch takes 50,000 ns, and 2,000 more if it's first in its round. A long one
+// also takes its candidate's gap, which has to be 10 ticks for its cost to be timed.
+fn with_gaps(gaps_ns: [Int]) -> Report {
+  var comparison = Comparison.new(old_and_new, tick, Options { ..against_old, margin: 0.6 })
+  _ = drive(edit comparison, batch => {
+    place = batch.place else return overhead_ns + 100 * batch.calls
+    is_long = batch.calls >= 4 * 8192
+    50_000 + 2000 * Int(place.position == 0) + gaps_ns[batch.candidate] * Int(is_long)
+  })
+
+  comparison.report()
+}
+
+test "a cost that's too small for the clock is undecided, though its range is within the margin" {
+  report = with_gaps(each([900, 900], [999, 1000], [1000, 999]))
+  expect report.ratio(1, 0).high < 1.6
+  expect check_of(report).findings == [none, :undecided] and check_of(report).outcome == :undecided
+}
+
+test "costs that the clock can just time may pass" {
+  gap_ns = each(1000, 1100)
+  check = check_of(with_gaps([gap_ns, gap_ns]))
+  expect check.findings == [none, :equivalent] and check.outcome == :passed
+}
+
+test "an untimed winner still gets no report, whichever candidate is the baseline" {
+  var comparison = Comparison.new(old_and_new, tick, Options { baseline: each(old_and_new) })
+  var has_paused = false
+  _ = drive(edit comparison, batch => {
+    pauses =
+      not has_paused and batch.candidate == 1 and batch.place is not none and batch.calls < 4 * 8192
+    has_paused = has_paused or pauses
+    overhead_ns + [1000, 100][batch.candidate] * batch.calls + 500_000_000 * Int(pauses)
+  })
+
+  expect comparison.report() fails :disturbed("new")
 }
