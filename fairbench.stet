@@ -456,7 +456,7 @@ pub fn Comparison.report(self) -> Report fails ReportError {
       if flaws.find(:disturbed) is some(named) { fail :disturbed(@names[named]) }
       baseline = @baseline else return found
       timed = List.filled_by(@names.size, candidate => has_timed_cost(found, measured, candidate))
-      report.with_check(found, timed, baseline, @options.margin)
+      report.with_check(found, timed, baseline, @options.margin, @options.blocks)
     }
     :calibrating(_) | :measuring(_) => fail :unfinished
     :unmeasurable(name) => fail :unmeasurable(name)

@@ -2,6 +2,8 @@
 
 import ./estimate { Estimate }
 
+const most_suggested_blocks = 100_000
+
 // A fraction of the baseline's cost.
 pub type Margin = F64 where 0.001 <= it <= 1.0
 
@@ -19,18 +21,22 @@ pub type Check {
   // By candidate. The baseline's is none.
   pub readonly findings: List<Finding?>,
   pub readonly outcome: Outcome,
+
+  // How many blocks one new comparison should have, if this one is undecided and more would help.
+  pub readonly suggested_blocks: Int?,
 }
   claim @baseline < @findings.size
   claim every candidate, finding in @findings { (finding is none) == (candidate == @baseline) }
   claim (@outcome is :failed) == @findings.has(:regressed)
   claim (@outcome is :passed) == not (@findings.has(:regressed) or @findings.has(:undecided))
+  claim if @suggested_blocks is not none { @outcome is :undecided }
 
 // What's known of one candidate: its cost divided by the baseline's, and whether its cost was
 // timed.
 pub data Evidence { range: Estimate, is_timed: Bool }
 
-// `evidence` is by candidate, and includes the baseline's.
-pub fn judge(evidence: [Evidence], baseline: Size, margin: Margin) -> Check {
+// `evidence` is by candidate, and includes the baseline's. It came from `blocks` blocks.
+pub fn judge(evidence: [Evidence], baseline: Size, margin: Margin, blocks: Size) -> Check {
   proved require baseline < evidence.size
 
   findings: List<Finding?> = List.filled_by(evidence.size, candidate => {
@@ -43,7 +49,14 @@ pub fn judge(evidence: [Evidence], baseline: Size, margin: Margin) -> Check {
     }
   })
 
-  Check { baseline, margin, findings, outcome: outcome_of(findings) }
+  outcome = outcome_of(findings)
+  suggested_blocks = if outcome is :undecided {
+    suggestion(evidence, findings, margin, blocks)
+  } else {
+    none
+  }
+
+  Check { baseline, margin, findings, outcome, suggested_blocks }
 }
 
 pub fn upper_limit(margin: Margin) -> F64 { 1.0 + margin }
@@ -62,4 +75,26 @@ fn finding_for(range: Estimate, margin: Margin) -> Finding {
 fn outcome_of(findings: [Finding?]) -> Outcome {
   if findings.has(:regressed) { return :failed }
   if findings.has(:undecided) { :undecided } else { :passed }
+}
+
+fn suggestion(evidence: [Evidence], findings: [Finding?], margin: Margin, blocks: Size) -> Int? {
+  proved require findings.size == evidence.size
+
+  if evidence.any(own => not own.is_timed) { return none }
+  var largest = 2 * blocks
+  for candidate, finding in findings {
+    if finding == :undecided {
+      largest = max(largest, try blocks_needed(evidence[candidate].range, margin, blocks))
+    }
+  }
+
+  if largest <= most_suggested_blocks { largest } else { none }
+}
+
+// How many blocks would narrow the range to the width of the margin, since four times as many about
+// halves it. Returns none if no count of them would.
+fn blocks_needed(range: Estimate, margin: Margin, blocks: Size) -> Int? {
+  if range.low == 0.0 or range.high == F64.infinity() { return none }
+  width_in_margins = (range.high / range.low).ln() / upper_limit(margin).ln()
+  (F64(blocks) * width_in_margins.powi(2)).ceil().to_int()
 }

@@ -98,14 +98,20 @@ fn own_series(measured: Measurement, candidate: Size) -> Series {
 }
 
 // Adds a check against the baseline. `timed` says of each candidate whether its cost was timed.
-pub fn with_check(take found: Report, timed: [Bool], baseline: Size, margin: Margin) -> Report {
+pub fn with_check(
+  take found: Report,
+  timed: [Bool],
+  baseline: Size,
+  margin: Margin,
+  blocks: Size,
+) -> Report {
   proved require timed.size == found.names.size and baseline < timed.size
 
   evidence = List.filled_by(timed.size, candidate => {
     Evidence { range: found.ratio(candidate, baseline), is_timed: timed[candidate] }
   })
 
-  found.check = check.judge(evidence, baseline, margin)
+  found.check = check.judge(evidence, baseline, margin, blocks)
   found
 }
 

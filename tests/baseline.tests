@@ -116,7 +116,7 @@ test "a candidate that loses by 0.3% is equivalent, and passes" {
   (report, _) = with_costs(old_and_new, [1000, 1003], against_old)
   expect report.verdict() == :winner(0)
   check = check_of(report)
-  expect check.baseline == 0 and check.margin == 0.05
+  expect check.baseline == 0 and check.margin == 0.05 and check.suggested_blocks is none
   expect check.findings == [none, :equivalent] and check.outcome == :passed
 }
 
@@ -158,6 +158,7 @@ fn alternating(even_ns: Int, odd_ns: Int, margin: Margin, blocks: Size = 30) -> 
 test "a range that crosses the upper limit is undecided, until more blocks narrow it" {
   check = check_of(alternating(90, 110, margin: 0.02))
   expect check.findings == [none, :undecided] and check.outcome == :undecided
+  expect check.suggested_blocks == 446
 
   longer = check_of(alternating(90, 110, margin: 0.02, blocks: 446))
   expect longer.findings == [none, :equivalent] and longer.outcome == :passed
@@ -167,6 +168,11 @@ test "a range that crosses only the lower limit is acceptable, and passes" {
   report = alternating(87, 107, margin: 0.02)
   expect report.verdict() == :inconclusive
   expect check_of(report).findings == [none, :acceptable] and check_of(report).outcome == :passed
+}
+
+test "a narrow range around the upper limit is given twice the blocks" {
+  report = alternating(104, 106, margin: 0.05)
+  expect check_of(report).outcome == :undecided and check_of(report).suggested_blocks == 60
 }
 
 // After calibration, a batch takes 50,000 ns, and 2,000 more if it's first in its round. A long one
@@ -186,6 +192,7 @@ test "a cost that's too small for the clock is undecided, though its range is wi
   report = with_gaps(each([900, 900], [999, 1000], [1000, 999]))
   expect report.ratio(1, 0).high < 1.6
   expect check_of(report).findings == [none, :undecided] and check_of(report).outcome == :undecided
+  expect check_of(report).suggested_blocks is none
 }
 
 test "costs that the clock can just time may pass" {
