@@ -91,3 +91,27 @@ expect ratio_text(Estimate { value: 5.0, low: 0.0, high: F64.infinity() })
   == "5.000 (0.000 to infinity)"
 
 expect time_text(4.5e6) == "4.50 ms" and time_text(12e9) == "12.00 s"
+
+fn places_for(low: F64, high: F64, limit: F64) -> Int {
+  places_beside(Estimate { value: low, low, high }, limit)
+}
+
+test places_for {
+  1.00002, 1.02, 1.05            => 3
+  0.0, F64.infinity(), 1.05      => 3
+  1.05, 1.05, 1.05               => 3
+  1.05, 1.0501, 1.05             => 4
+  1.04999, 1.0501, 1.05          => 5
+  1.0, 1.05.nextafter(2.0), 1.05 => 16
+
+  // The high end differs from this limit at three places, but not at the four that the low needs.
+  1.0501, 1.05051, 1.05049       => 5
+}
+
+test "a finding's line can show an open range" {
+  report = with_check(report_of([[100, 100], [900, 900]]), [true, true], 0, 1.0, 2)
+  expect "{report}".lines().last_items(2) == [
+    "c1 against c0: 1.000 (0.000 to infinity), undecided",
+    "Check against c0, margin 100.00%: undecided",
+  ]
+}

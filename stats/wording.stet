@@ -14,6 +14,14 @@ pub Report is Shown {
       :inconclusive => "The evidence is insufficient to name the fastest."
     })
 
+    if @check is some(checked) {
+      for candidate, finding in checked.findings {
+        if finding is some(own) { lines.push(@finding_text(candidate, own, checked)) }
+      }
+
+      lines.push(@outcome_text(checked))
+    }
+
     lines.join("\n")
   }
 }
@@ -27,6 +35,33 @@ fn Report.pair_text(self, first: Size, second: Size) -> Text {
   }
 
   "{@names[top]} / {@names[bottom]}: {ratio_text(@ratio(top, bottom))}, {finding}"
+}
+
+fn Report.finding_text(self, candidate: Size, finding: check.Finding, checked: Check) -> Text {
+  range = @ratio(candidate, checked.baseline)
+  numbers = range_text(range, places_beside(range, check.upper_limit(checked.margin)))
+  "{@names[candidate]} against {@names[checked.baseline]}: {numbers}, {finding.name}"
+}
+
+// Rounding mustn't hide which side of the limit an end of the range is on.
+fn places_beside(range: Estimate, limit: F64) -> Int {
+  var places = 3
+  while is_mistaken_for(range.low, limit, places) or is_mistaken_for(range.high, limit, places) {
+    places += 1
+  }
+
+  places
+}
+
+fn is_mistaken_for(end: F64, limit: F64, places: Int) -> Bool {
+  end != limit and end.to_fixed(places) == limit.to_fixed(places)
+}
+
+fn Report.outcome_text(self, checked: Check) -> Text {
+  percent = (100.0 * checked.margin).to_fixed(2)
+  summary = "Check against {@names[checked.baseline]}, margin {percent}%: {checked.outcome.name}"
+  blocks = checked.suggested_blocks else return summary
+  "{summary}. Try one new comparison with {blocks} blocks"
 }
 
 fn cost_text(cost: Estimate) -> Text {
@@ -44,7 +79,10 @@ fn ratio_text(ratio: Estimate) -> Text {
   // Rounding mustn't make an interval that excludes a tie seem to include one.
   var places = 3
   while ratio.low > 1.0 and ratio.low.to_fixed(places) == 1.0.to_fixed(places) { places += 1 }
+  range_text(ratio, places)
+}
 
+fn range_text(ratio: Estimate, places: Int) -> Text {
   value = number_text(ratio.value, places)
   "{value} ({number_text(ratio.low, places)} to {number_text(ratio.high, places)})"
 }

@@ -90,6 +90,7 @@ test "on a coarse clock, batches grow until the ticks can't outweigh the margin"
   (comparison, batches) = on_coarse_clock(against_old)
   expect settled_calls(batches) == 2_097_152
   expect check_of(comparison.report()).findings == [none, :equivalent]
+  expect line_for_new(comparison.report()) == "1.000 (0.997 to 1.003), equivalent"
 }
 
 test "without a baseline, batches on a coarse clock don't grow for the margin" {
@@ -105,6 +106,11 @@ test "a limit that leaves batches too brief for the margin ends the comparison" 
 }
 
 fn check_of(report: Report) -> Check { report.check else panic("there's a baseline") }
+
+// What the printed report says of new against old.
+fn line_for_new(report: Report) -> Text {
+  "{report}".lines().last_items(2)[0].strip_prefix("new against old: ") else panic("new has a line")
+}
 
 fn with_costs(names: [Text], costs: [Int], options: Options) -> (Report, List<Batch>) {
   var comparison = Comparison.new(names, tick, options)
@@ -134,11 +140,32 @@ test "one regression fails a check, and another baseline gets the same batches" 
   (report, batches) = with_costs(names, [80, 100, 110], against_old)
   expect check_of(report).findings == [:improved, none, :regressed]
   expect check_of(report).outcome == :failed
+  expect "{report}".lines().last_items(4) == [
+    "Fastest: a",
+    "a against old: 0.800 (0.800 to 0.800), improved",
+    "b against old: 1.100 (1.100 to 1.100), regressed",
+    "Check against old, margin 5.00%: failed",
+  ]
 
   (against_b, same_batches) = with_costs(names, [80, 100, 110], Options { baseline: "b" })
   expect same_batches == batches
   expect check_of(against_b).findings == [:improved, :improved, none]
   expect check_of(against_b).outcome == :passed
+  expect "{against_b}".lines().last_items(3) == [
+    "a against b: 0.727 (0.727 to 0.727), improved",
+    "old against b: 0.909 (0.909 to 0.909), improved",
+    "Check against b, margin 5.00%: passed",
+  ]
+}
+
+test "a range near the upper limit is printed with enough digits to show its side" {
+  (cost, line) = each(
+    (10_504, "1.0504 (1.0502 to 1.0506), regressed"),
+    (10_496, "1.0496 (1.0494 to 1.0498), equivalent"),
+  )
+
+  (report, _) = with_costs(old_and_new, [10_000, cost], against_old)
+  expect line_for_new(report) == line
 }
 
 // A call takes 100 ns, except that new's measured calls take turns between two costs, by block.
@@ -156,23 +183,31 @@ fn alternating(even_ns: Int, odd_ns: Int, margin: Margin, blocks: Size = 30) -> 
 }
 
 test "a range that crosses the upper limit is undecided, until more blocks narrow it" {
-  check = check_of(alternating(90, 110, margin: 0.02))
+  report = alternating(90, 110, margin: 0.02)
+  check = check_of(report)
   expect check.findings == [none, :undecided] and check.outcome == :undecided
   expect check.suggested_blocks == 446
+  expect "{report}".lines().last_items(2) == [
+    "new against old: 1.000 (0.962 to 1.038), undecided",
+    "Check against old, margin 2.00%: undecided. Try one new comparison with 446 blocks",
+  ]
 
-  longer = check_of(alternating(90, 110, margin: 0.02, blocks: 446))
-  expect longer.findings == [none, :equivalent] and longer.outcome == :passed
+  longer = alternating(90, 110, margin: 0.02, blocks: 446)
+  expect check_of(longer).findings == [none, :equivalent] and check_of(longer).outcome == :passed
+  expect line_for_new(longer) == "1.000 (0.991 to 1.009), equivalent"
 }
 
 test "a range that crosses only the lower limit is acceptable, and passes" {
   report = alternating(87, 107, margin: 0.02)
   expect report.verdict() == :inconclusive
   expect check_of(report).findings == [none, :acceptable] and check_of(report).outcome == :passed
+  expect line_for_new(report) == "0.970 (0.932 to 1.008), acceptable"
 }
 
 test "a narrow range around the upper limit is given twice the blocks" {
   report = alternating(104, 106, margin: 0.05)
   expect check_of(report).outcome == :undecided and check_of(report).suggested_blocks == 60
+  expect line_for_new(report) == "1.050 (1.046 to 1.054), undecided"
 }
 
 // After calibration, a batch takes 50,000 ns, and 2,000 more if it's first in its round. A long one
@@ -199,6 +234,11 @@ test "costs that the clock can just time may pass" {
   gap_ns = each(1000, 1100)
   check = check_of(with_gaps([gap_ns, gap_ns]))
   expect check.findings == [none, :equivalent] and check.outcome == :passed
+}
+
+test "an untimed cost's range is printed as a timed one's is" {
+  expect line_for_new(with_gaps([900, 900])) == "1.000 (0.636 to 1.571), undecided"
+  expect line_for_new(with_gaps([1100, 1100])) == "1.000 (0.692 to 1.444), equivalent"
 }
 
 test "an untimed winner still gets no report, whichever candidate is the baseline" {
