@@ -1,7 +1,7 @@
 // Works out each report a second way, from the readings that a caller gave. The model shares no
 // code with the package, and uses textbook formulas where the package searches or takes a shortcut.
 
-import fairbench { Comparison, Estimate, Options, Report }
+import fairbench { Comparison, Estimate, Finding, Options, Outcome, Report }
 import math { pi }
 import random
 
@@ -143,4 +143,143 @@ test "every cost, ratio and verdict agrees with the model" {
 
   expect report.verdict()
     == if wins.find(count - 1) is some(fastest) { :winner(fastest) } else { :inconclusive }
+}
+
+// Whether one candidate's cost is neither too small for the clock nor only noise.
+fn is_timed(own: [Reading], cost: Estimate, blocks: Size, tick: Int) -> Bool {
+  ten_ticks = 10.0 * F64(tick)
+  working_blocks = List.filled_by(blocks, block => block).count(block => {
+    in_block = own.filter(reading => reading.block == block)
+    times = in_block.sorted_by(reading => reading.calls).map(reading => reading.elapsed_ns)
+    half = times.size / 2
+    times[..half].any(short => times[half..].all(long => long - short >= ten_ticks))
+  })
+
+  cost.value * rise(own, reading => reading.calls) >= ten_ticks
+    and (cost.low > 0.0 or F64(working_blocks) > 0.75 * F64(blocks))
+}
+
+fn finding_of(range: Estimate, are_both_timed: Bool, margin: F64) -> Finding {
+  (lower, upper) = (1.0 / (1.0 + margin), 1.0 + margin)
+  ends = [range.low, range.high]
+  if not are_both_timed { return :undecided }
+  if ends.all(end => end > upper) { return :regressed }
+  if ends.any(end => end > upper) { return :undecided }
+  if ends.all(end => end < lower) { return :improved }
+  if ends.all(end => lower <= end <= upper) { :equivalent } else { :acceptable }
+}
+
+fn suggestion_of(undecided: [Estimate], margin: F64, blocks: Size) -> Int? {
+  if undecided.any(range => range.low <= 0.0 or not range.high.is_finite()) { return none }
+  var wanted = 2.0 * F64(blocks)
+  for range in undecided {
+    wanted =
+      max(wanted, F64(blocks) * ((range.high.ln() - range.low.ln()) / margin.log1p()).pow(2.0))
+  }
+
+  wanted.ceil().to_int(high: 100_000)
+}
+
+// The costs are close together, and one candidate's overhead may be noisy enough to hide its work.
+fn noisy_comparison(count: Size, options: Options) -> (Comparison, List<Reading>) {
+  var comparison = Comparison.new(List.filled_by(count, i => "{i}"), 100, options)
+  var rng = random.new(options.seed), readings = List<Reading>()
+  costs = List.filled_by(count, _ => 90 + rng.below(20))
+  noisy = rng.below(count)
+  noise_ns = 10.pow(5 + rng.below(4))
+  while comparison.next() is some(batch) {
+    candidate = batch.candidate
+    var elapsed_ns = costs[candidate] * batch.calls
+    if batch.place is some(place) {
+      elapsed_ns += rng.below(if candidate == noisy { noise_ns } else { 100_000 })
+      readings.push(Reading {
+        candidate,
+        block: place.block,
+        calls: F64(batch.calls),
+        elapsed_ns: F64(elapsed_ns),
+      })
+    }
+
+    comparison.record(batch, elapsed_ns)
+  }
+
+  (comparison, readings)
+}
+
+fn varied_options(seed: Size, baseline: Size) -> Options {
+  Options {
+    blocks: 3 + seed % 7,
+    seed,
+    baseline: "{baseline}",
+    margin: [0.01, 0.02, 0.05, 0.1, 1.0][seed % 5],
+  }
+}
+
+// It starts from the report's ranges, which the test above covers.
+test "every finding, outcome and suggestion agrees with the model" {
+  var seen = Set<Finding>(), untimed_checks = 0, suggestions = 0
+  for seed in 0..300 {
+    count = 2 + seed % 3
+    baseline = seed / 3 % count
+    options = varied_options(seed, baseline)
+    (comparison, readings) = noisy_comparison(count, options)
+    report = comparison.report() catch :unmeasurable(_) | :disturbed(_) { continue }
+    timed = List.filled_by(count, candidate => {
+      own = readings.filter(reading => reading.candidate == candidate)
+      is_timed(own, report.costs_ns[candidate], options.blocks, tick: 100)
+    })
+
+    var findings = List<Finding?>(), undecided = List<Estimate>()
+    for candidate in 0..count {
+      if candidate == baseline {
+        findings.push(none)
+        continue
+      }
+
+      range = report.ratio(candidate, baseline)
+      finding = finding_of(range, timed[candidate] and timed[baseline], options.margin)
+      findings.push(finding)
+      seen.add(finding)
+      if finding is :undecided { undecided.push(range) }
+    }
+
+    outcome: Outcome = if findings.has(:regressed) {
+      :failed
+    } else if undecided.is_empty() {
+      :passed
+    } else {
+      :undecided
+    }
+
+    may_suggest = outcome is :undecided and not timed.has(false)
+    check = report.check else panic("there's a baseline")
+    expect check.baseline == baseline and check.findings == findings and check.outcome == outcome
+    expect check.suggested_blocks
+      == if may_suggest { suggestion_of(undecided, options.margin, options.blocks) } else { none }
+    untimed_checks += Int(timed.has(false))
+    suggestions += Int(check.suggested_blocks is not none)
+  }
+
+  expect seen == Set.of(Finding.all) and untimed_checks >= 10 and suggestions >= 10
+}
+
+// A comparison's refusal, or else its exact ranges and its winners.
+fn all_but_the_check(comparison: Comparison) -> Text {
+  report = comparison.report() catch error { return "{error}" }
+  var text = "{report.costs_ns} {report.verdict()}"
+  for top in 0..report.names.size {
+    for bottom in 0..report.names.size {
+      text += " {report.ratio(top, bottom)} {report.verdict_between(top, bottom)}"
+    }
+  }
+
+  text
+}
+
+test "which candidate is the baseline changes no batch, range, winner or refusal" {
+  seed = each(0..60)
+  (first, first_readings) = noisy_comparison(3, varied_options(seed, baseline: 0))
+  (other, other_readings) = noisy_comparison(3, varied_options(seed, baseline: each(1, 2)))
+  expect first_readings == other_readings
+  expect all_but_the_check(first) == all_but_the_check(other)
 }

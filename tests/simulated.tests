@@ -1,7 +1,7 @@
 // Runs whole comparisons on a simulated machine, where the true costs are known, to see that the
 // ranges hold as often as they say.
 
-import fairbench { Batch, Comparison, Options, Report }
+import fairbench { Batch, Comparison, Options, Outcome, Report }
 import random
 
 type Trouble = jitter | warm_up | drift | stalls | coarse_clock | cold_caches
@@ -33,11 +33,16 @@ fn Machine.read_clock(self, at: F64) -> Int {
     * @trouble.tick()
 }
 
-fn compare(costs: [F64], trouble: Trouble, seed: Int) -> Report {
+fn compare(costs: [F64], trouble: Trouble, seed: Int, baseline: Text? = none) -> Report {
   var machine = Machine { trouble, rng: random.new(-1 - seed) }
   names = List.filled_by(costs.size, i => "{i}")
-  var comparison =
-    Comparison.new(names, trouble.tick(), Options { blocks: 12, min_batch_ns: 100_000, seed })
+  var comparison = Comparison.new(names, trouble.tick(), Options {
+    blocks: 12,
+    min_batch_ns: 100_000,
+    seed,
+    baseline,
+  })
+
   while comparison.next() is some(batch) {
     comparison.record(batch, machine.time(batch, costs[batch.candidate]))
   }
@@ -77,6 +82,26 @@ test "a cost's range holds the true cost" {
 test "a real difference is found" {
   reports = many_reports([50.0, 40.0], each(:jitter, :warm_up, :drift, :coarse_clock))
   expect reports.count(report => report.verdict() != :winner(1)) <= allowed_misses
+}
+
+// Checks a cost against a baseline of 40 ns, for which the default margin allows up to 42 ns.
+fn many_outcomes(cost: F64, trouble: Trouble) -> List<Outcome?> {
+  List.filled_by(200, seed => compare([40.0, cost], trouble, seed, baseline: "0").check?.outcome)
+}
+
+// Only a miss on one side misleads, so 5 of 200 are expected, with a standard deviation of 2.2.
+const allowed_wrong_outcomes = 12
+
+test "a candidate just over the margin seldom passes, and one just under it seldom fails" {
+  (cost, wrong) = each((42.01, Outcome.passed), (41.99, Outcome.failed))
+  expect many_outcomes(cost, each(Trouble.all)).count(outcome => outcome == wrong)
+    <= allowed_wrong_outcomes
+}
+
+test "a candidate that's well clear of the margin is nearly always decided" {
+  (cost, right) = each((32.0, Outcome.passed), (53.0, Outcome.failed))
+  outcomes = many_outcomes(cost, each(:jitter, :warm_up, :drift, :coarse_clock))
+  expect outcomes.count(outcome => outcome != right) <= allowed_misses
 }
 
 // Its cost's range misses 0 on the high side in 2.5 of 200 comparisons, so that many may get past.
