@@ -445,6 +445,56 @@ pub fn Comparison.report(self) -> Report fails ReportError {
       and report.has_same_ranges(result, report.analyze(@names, measured, @options.confidence))
   }
 
+  // It has a check exactly if one was asked for, with that baseline and that margin.
+  claim if succeeds { (result.check is none) == (@options.baseline is none) }
+  claim if succeeds and result.check is some(checked) {
+    @options.baseline == @names[checked.baseline] and identical(checked.margin, @options.margin)
+  }
+
+  // A finding goes by its own candidate's range, with the baseline as the divisor.
+  claim if succeeds and result.check is some(checked) and @stage is :measuring(measured) {
+    every candidate, finding in checked.findings {
+      if finding is some(own) {
+        check.fits(
+          own,
+          result.ratio(candidate, checked.baseline),
+          is_timed(result, measured, candidate) and is_timed(result, measured, checked.baseline),
+          @options.margin,
+        )
+      }
+    }
+  }
+
+  // A check passes exactly if every cost was timed, and nothing may be slower than the margin
+  // allows.
+  claim if succeeds and result.check is some(checked) and @stage is :measuring(measured) {
+    (checked.outcome is :passed) == every candidate in 0..@names.size {
+      is_timed(result, measured, candidate)
+        and (candidate == checked.baseline
+          or result.ratio(candidate, checked.baseline).high <= 1.0 + @options.margin)
+    }
+  }
+
+  // A regressed candidate loses its pair with the baseline, and an improved one wins it.
+  claim if succeeds and result.check is some(checked) {
+    every candidate, finding in checked.findings {
+      verdict = result.verdict_between(candidate, checked.baseline)
+      match finding {
+        some(:regressed) => verdict == :winner(checked.baseline)
+        some(:improved) => verdict == :winner(candidate)
+        else => true
+      }
+    }
+  }
+
+  // More blocks aren't suggested when a cost is untimed, nor too few to help, nor too many to run.
+  claim if succeeds
+      and result.check?.suggested_blocks is some(suggested)
+      and @stage is :measuring(measured) {
+    2 * @options.blocks <= suggested <= 100_000
+      and every candidate in 0..@names.size { is_timed(result, measured, candidate) }
+  }
+
   match @stage {
     :measuring(measured) if measured.is_finished() => {
       if measured.too_brief.find(true) is some(candidate) { fail :unmeasurable(@names[candidate]) }

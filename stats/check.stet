@@ -37,7 +37,27 @@ pub data Evidence { range: Estimate, is_timed: Bool }
 
 // `evidence` is by candidate, and includes the baseline's. It came from `blocks` blocks.
 pub fn judge(evidence: [Evidence], baseline: Size, margin: Margin, blocks: Size) -> Check {
-  proved require baseline < evidence.size
+  proved require baseline < evidence.size and evidence.size >= 2
+
+  claim result.baseline == baseline and identical(result.margin, margin)
+  claim every candidate in 0..evidence.size {
+    candidate == baseline
+      or result.findings.get(candidate) is some(some(finding))
+        and fits(
+          finding,
+          evidence[candidate].range,
+          evidence[candidate].is_timed and evidence[baseline].is_timed,
+          margin,
+        )
+  }
+
+  claim (result.outcome is :passed) == every candidate, own in evidence {
+    own.is_timed and (candidate == baseline or own.range.high <= 1.0 + margin)
+  }
+
+  claim if result.suggested_blocks is some(suggested) {
+    2 * blocks <= suggested <= 100_000 and every own in evidence { own.is_timed }
+  }
 
   findings: List<Finding?> = List.filled_by(evidence.size, candidate => {
     if candidate == baseline { return none }
@@ -48,6 +68,11 @@ pub fn judge(evidence: [Evidence], baseline: Size, margin: Margin, blocks: Size)
       :undecided
     }
   })
+
+  // An untimed baseline has no finding of its own, but there's always another candidate's.
+  prove if not evidence[baseline].is_timed {
+    findings[if baseline == 0 { 1 } else { 0 }] == :undecided
+  }
 
   outcome = outcome_of(findings)
   suggested_blocks = if outcome is :undecided {
@@ -62,6 +87,8 @@ pub fn judge(evidence: [Evidence], baseline: Size, margin: Margin, blocks: Size)
 pub fn upper_limit(margin: Margin) -> F64 { 1.0 + margin }
 
 fn finding_for(range: Estimate, margin: Margin) -> Finding {
+  claim fits(result, range, true, margin)
+
   upper = upper_limit(margin)
   lower = 1.0 / upper
   if range.high < lower { return :improved }
@@ -70,6 +97,25 @@ fn finding_for(range: Estimate, margin: Margin) -> Finding {
   }
 
   if range.low > upper { :regressed } else { :undecided }
+}
+
+// Whether a finding is true of a range. Only one ever is.
+pub spec fn fits(finding: Finding, range: Estimate, are_both_timed: Bool, margin: Margin) -> Bool {
+  // The limits are on either side of a tie.
+  claim if result and finding is :regressed { range.low > 1.0 and not (range.high < 1.0) }
+  claim if result and finding is :improved { range.high < 1.0 }
+
+  upper = 1.0 + margin
+  lower = 1.0 / (1.0 + margin)
+  stays_within_upper = range.high <= upper
+  if not are_both_timed { return finding is :undecided }
+  match finding {
+    :regressed => not stays_within_upper and range.low > upper
+    :undecided => not stays_within_upper and not (range.low > upper)
+    :improved => stays_within_upper and range.high < lower
+    :equivalent => lower <= range.high <= upper and range.low >= lower
+    :acceptable => lower <= range.high <= upper and not (range.low >= lower)
+  }
 }
 
 fn outcome_of(findings: [Finding?]) -> Outcome {

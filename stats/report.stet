@@ -31,7 +31,7 @@ pub fn analyze(names: [Text], measured: Measurement, confidence: Confidence) -> 
   proved require names.size == measured.plan.sizes.size
   proved require measured.is_finished() and measured.plan.blocks >= 2
 
-  claim result.names == names
+  claim result.names == names and result.check is none
 
   // Each range comes from its own candidates' blocks and clock errors, with its share of the risk.
   spec degrees = measured.plan.blocks - 1
@@ -105,7 +105,31 @@ pub fn with_check(
   margin: Margin,
   blocks: Size,
 ) -> Report {
-  proved require timed.size == found.names.size and baseline < timed.size
+  proved require timed.size == found.names.size and baseline < timed.size and timed.size >= 2
+
+  claim has_same_ranges(result, old found)
+  claim result.check is some(checked)
+    and checked.baseline == baseline
+    and identical(checked.margin, margin)
+    and every candidate, finding in checked.findings {
+      if finding is some(own) {
+        check.fits(
+          own,
+          result.ratio(candidate, baseline),
+          timed[candidate] and timed[baseline],
+          margin,
+        )
+      }
+    }
+
+  claim (result.check?.outcome == :passed) == every candidate in 0..timed.size {
+    timed[candidate]
+      and (candidate == baseline or result.ratio(candidate, baseline).high <= 1.0 + margin)
+  }
+
+  claim if result.check is some(checked) and checked.suggested_blocks is some(suggested) {
+    2 * blocks <= suggested <= 100_000 and every candidate in 0..timed.size { timed[candidate] }
+  }
 
   evidence = List.filled_by(timed.size, candidate => {
     Evidence { range: found.ratio(candidate, baseline), is_timed: timed[candidate] }
