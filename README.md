@@ -1,5 +1,5 @@
 # fairbench
-A Stet package that directs a fair timing comparison. It tells you which candidate to run next and how many times, and you give it the elapsed time. At the end it reports a cost per call and a ratio for each pair, with uncertainty ranges, and says which is faster or that the evidence is insufficient. It runs nothing and reads no clock, so it needs no grants.
+A Stet package that directs a fair timing comparison. It tells you which candidate to run next and how many times, and you give it the elapsed time. At the end it reports a cost per call and a ratio for each pair, with uncertainty ranges, and says which is faster or that the evidence is insufficient. Given a baseline, it also says whether any other candidate is slower by more than a margin, which a build can pass or fail on. It runs nothing and reads no clock, so it needs no grants.
 
 Add it with `stet add DIR you/fairbench`, where DIR is this folder.
 
@@ -36,12 +36,60 @@ demo/main.stet compares three ways to search. `stet build demo/main.stet -o tmp/
     bisect / hash: 1.971 (1.910 to 2.051), hash is faster
     Fastest: hash
 
+## Failing a build on a regression
+Name a baseline, and the report gets a check. This program exits with 1 unless it can show that new is at most 5% slower than old.
+
+```stet
+import you/fairbench { Comparison, Options }
+
+fn main() -> u8 {
+  var comparison = Comparison.new(["old", "new"], 100, Options { baseline: "old", margin: 0.05 })
+  var x = 1.0
+  while comparison.next() is some(batch) {
+    start = FineClock.nanos()
+    if batch.candidate == 0 {
+      for i in 0..batch.calls { x = (x + F64(i)).sqrt() }
+    } else {
+      for i in 0..batch.calls { x = (x + F64(i)).cbrt() }
+    }
+
+    comparison.record(batch, FineClock.nanos() - start)
+  }
+
+  report = comparison.report()  // If there's no report, main fails and exits with 1.
+  Console.print("x = {x}\n{report}")
+  if report.check?.outcome == :passed { 0 } else { 1 }
+}
+```
+
+**Undecided isn't a pass.** It leaves a regression open, so test for `:passed`, and not just for `:failed`. A report ends with a line for each other candidate, and then the outcome. This one had a margin of 0.02:
+
+    new against old: 1.000 (0.962 to 1.038), undecided
+    Check against old, margin 2.00%: undecided. Try one new comparison with 446 blocks
+
+Run that one comparison and accept its answer. If you repeat a check until it passes, a regression will get through in the end.
+
+A finding goes by the range of a candidate's cost divided by the baseline's. The upper limit is 1 + margin, and the lower is 1 / (1 + margin). The first row that applies decides.
+
+| Finding | When |
+|-|-|
+| `:undecided` | Its cost or the baseline's is untimed: too small for the clock or only noise, by the tests of a winner's cost in step 5 below. |
+| `:regressed` | The whole range is above the upper limit. |
+| `:undecided` | Part of it is above the upper limit. |
+| `:improved` | The whole range is below the lower limit. |
+| `:equivalent` | It lies within both limits, which it may touch. |
+| `:acceptable` | Otherwise. |
+
+The outcome is `:failed` if any candidate regressed, else `:undecided` if any is undecided, and else `:passed`.
+
+Only an undecided outcome has a suggestion. Each undecided candidate needs blocks × (ln(high / low) / ln(1 + margin))² blocks, rounded up. The suggestion is the largest need, and at least twice the present blocks. There's none if that's over 100,000, if any cost is untimed, or if an undecided range reaches 0 or infinity.
+
 ## Calls
 Times are in nanoseconds, and a candidate is an index into the names.
 
 | Call | What it does |
 |-|-|
-| `Comparison.new(names, resolution_ns, options)` | Starts a comparison of two or more candidates with different names. |
+| `Comparison.new(names, resolution_ns, options)` | Starts a comparison of two or more candidates with different names. It fails with `:unknown_baseline(name)` if no candidate has the baseline's name, or `:margin_too_fine` if an Int can't count the nanoseconds in 20 / margin ticks. |
 | `comparison.next()` | Returns the batch to time, or none at the end. |
 | `comparison.record(batch, elapsed_ns)` | Takes the whole batch's time. It fails for any other batch, or a negative time. |
 | `comparison.planned_rounds`, `completed_rounds()` | Show progress. |
@@ -49,14 +97,20 @@ Times are in nanoseconds, and a candidate is an index into the names.
 | `report.costs_ns[a]`, `report.ratio(a, b)` | An `Estimate { value, low, high }` of a's cost, or of a's divided by b's. A ratio's `high` is infinite if b's cost can't be told from zero. |
 | `report.verdict_between(a, b)` | `:winner(candidate)` or `:inconclusive`, which doesn't mean equal. |
 | `report.verdict()` | The same, for a candidate that beats all the others. |
+| `report.check` | A `Check`, or none without a baseline. It has the `baseline`'s index, the `margin` and the three fields below. |
+| `check.findings[a]` | a's `Finding`, or none for the baseline. |
+| `check.outcome` | `:passed`, `:failed` or `:undecided`. |
+| `check.suggested_blocks` | The `blocks` for one new comparison, or none. |
 
 | `Options` field | Default | Meaning |
 |-|-|-|
 | `blocks` | 30 | Blocks of rounds to measure, at least 2. Raise it for narrower ranges, and lower it for slow candidates. |
 | `confidence` | 0.95 | The chance that all the ratios' ranges hold together, and likewise all the costs'. |
-| `min_batch_ns` | 2 ms | How much longer a long batch must take than a short one. At least 100 ticks are always required. Raising it also lengthens the warm-up. |
+| `min_batch_ns` | 2 ms | How much longer a long batch must take than a short one. At least 100 ticks are always required. With a baseline, so are 20 / margin ticks, rounded up, so that the ticks can't outweigh the margin. Raising it also lengthens the warm-up. |
 | `max_calls` | 2^40 | The most calls in one batch, at least 5. A candidate with occasional slow calls may be refused under a small limit. |
 | `seed` | 0 | Decides the order of the rounds in each block, and their extra calls. |
+| `baseline` | none | The name of a candidate to check the others against. |
+| `margin` | 0.05 | By what fraction a candidate may be slower than the baseline, from 0.001 to 1. It has no effect without a baseline. |
 
 ## How it works
 1. **Calibration,** which is also the warm-up. Each candidate gets a short batch, and a long one with four times the calls. They double until five long ones all outlast five short ones by the time above, and each short one lasts a tenth of that time. Sizes that `max_calls` won't let grow get five attempts.
@@ -79,12 +133,19 @@ The ranges assume that blocks are roughly independent and normal, and they descr
 - A candidate is called disturbed only if it would win a pair with a mean cost that's too small for the clock, its work showed in over three quarters of the blocks, and no candidate is unmeasurable. Once the rounds are done, one whose work showed that often is called unmeasurable only if a batch or a block of it was too brief.
 - A measured reading counts once, for the candidate and the size that were asked for. A block's cost is fitted from equally many short and long batches, so adding the same overhead to each leaves it exactly the same. A block's short rounds draw as many extra calls as its long ones, but that those cancel in the fit is only tested.
 - Each range is made from its own candidates' block costs and clock errors. With n candidates, the risk is split among n costs or n(n - 1)/2 pairs, and there's one degree of freedom fewer than there are blocks.
+- A report has a check exactly when a baseline was named, and it uses that baseline and your margin. Every other candidate has the finding that the table gives for its own range, and the baseline has none.
+- A check passes exactly when every cost was timed and no other candidate's range against the baseline reaches above 1 + margin. It fails exactly when a candidate regressed.
+- A regressed candidate loses `verdict_between(candidate, baseline)`, and an improved one wins it.
+- A check changes none of a report's ranges, and calibration only allows for the margin if there's a baseline.
+- Blocks are only suggested for an undecided check whose costs were all timed, and then from twice the present blocks to 100,000. The number itself, and that there is one when there should be, are only tested.
 
 The proofs cover calls that return. They stop at the formulas: they say what goes into the fit and the intervals, and not that the numbers that come out are right.
 
 ## What's only tested
 - The arithmetic of the fit, of Student's t and of the intervals. Tests use reference values, and a plain model that works out whole reports from the raw readings, for 2 to 6 candidates and 2 to 30 blocks.
 - That the ranges hold as often as they say, on simulated machines with jitter, warm-up, drift, stalls, a coarse clock and cold caches, and for candidates with periodic slow calls. They hold less often for some periods when a short batch has only a few calls: calls of 1 ms with a flush on every 11th get a false winner in up to one comparison in four. Raising `min_batch_ns` lessens that: at 20 ms, that writer got 4 to 11 false winners in 100.
+- That a candidate just over the margin seldom passes, and one just under it seldom fails, on those simulated machines. A check is only as sound as its ranges.
+- That whole comparisons with different baselines get the same batches, ranges, winners and refusals.
 - That vanished work seldom wins behind a noisy overhead, and that a candidate with random slow calls is seldom refused.
 - That a pair gets the same verdict in either order, and the balance of who follows whom.
 - The default options, which comparisons `new` refuses, which of several candidates with the same error is named, and the printed text, including which name it prints as the winner.

@@ -8,6 +8,8 @@
 //
 //     verdict = comparison.report().verdict()
 //
+// With `Options.baseline`, the report also has a check that a build can pass or fail on.
+//
 // It runs nothing and reads no clock itself. All times are in nanoseconds.
 
 pub module
