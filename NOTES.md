@@ -1,13 +1,13 @@
 # Notes
 
 ## Open questions
-None.
+- Is it enough that the blocks can only be changed until the first measured reading is recorded? The ticket sets no end, but a later change would break rule 4: a caller who has seen the readings could stop while one candidate is ahead, or add blocks until one wins. So it's refused, even for a build that's running out of time. Calibration's readings don't count, since they never enter the estimate.
 
 ## Rules that must always hold
 1. Within a completed block of rounds, every candidate occupies every position equally often.
 2. Calibration readings never enter the final estimate.
 3. No winner is named while the ratio's interval includes a tie.
-4. The planned number of rounds never depends on who is ahead.
+4. The planned number of rounds never depends on who is ahead. So it can't change once a measured reading has been recorded.
 5. No candidate is measured in batches that were too brief for the clock. That goes for its measured batches as well as its calibration: if even one of its long batches or blocks turns out too brief, there's no report.
 6. A fixed overhead on each batch doesn't count toward the cost of a call.
 7. No reading is counted twice, or for a batch that wasn't asked for.
@@ -16,6 +16,9 @@ None.
 10. A check passes only if every cost was timed, and no candidate's range against the baseline reaches above 1 + margin.
 11. A regressed candidate always loses its pair with the baseline, and an improved one always wins it.
 12. Without a baseline there's no check, and the margin has no effect. With one, which candidate it is changes no batch, range, winner or refusal.
+13. A comparison whose blocks were changed gets the same batches and the same report as one that had that many from the start, given the same readings.
+14. A refused change of blocks leaves the comparison as it was.
+15. There's no forecast until every candidate is calibrated, and once there is one, it stays the same.
 
 ## Other rules
 - The cost per call is the mean, and no reading is dropped as an outlier, since a rare slow call may be the candidate's own work. So a busy machine widens the ranges.
@@ -32,3 +35,7 @@ None.
 - An untimed cost that would win a pair gets no report, and so no finding. Only one that wins no pair is found undecided.
 - A printed finding has the baseline as its divisor. Its numbers have three decimals, or the fewest more at which neither end rounds to the same number as 1 + margin does, unless it equals that limit.
 - The margin is printed as a percentage rounded to two decimals, and suggested blocks are printed without commas.
+- Asking for the number of blocks that a comparison already has changes nothing, so it's never too late for that.
+- A change of blocks that's both too large and too late is refused as too large.
+- The blocks of a comparison that ended in calibration can still be changed, and it stays ended.
+- A forecast is only too large to count if an Int can't hold the forecast itself, whatever its readings add up to.
