@@ -143,7 +143,7 @@ The proofs cover calls that return. They stop at the formulas: they say what goe
 
 ## What's only tested
 - The arithmetic of the fit, of Student's t and of the intervals. Tests use reference values, and a plain model that works out whole reports from the raw readings, for 2 to 6 candidates and 2 to 30 blocks.
-- That the ranges hold as often as they say, on simulated machines with jitter, warm-up, drift, stalls, a coarse clock and cold caches, and for candidates with periodic slow calls. They hold less often for some periods when a short batch has only a few calls: calls of 1 ms with a flush on every 11th get a false winner in up to one comparison in four. Raising `min_batch_ns` lessens that: at 20 ms, that writer got 4 to 11 false winners in 100.
+- That the ranges hold as often as they say, on simulated machines with jitter, warm-up, drift, stalls, a coarse clock and cold caches, and for candidates with periodic slow calls. They hold less often for some periods when a short batch has only a few calls: calls of 1 ms with a flush on every 11th get a false winner in up to one comparison in four. Raising `min_batch_ns` lessens that: at 20 ms, that writer got up to 12 false winners in 100.
 - That a candidate just over the margin seldom passes, and one just under it seldom fails, on those simulated machines. A check is only as sound as its ranges.
 - That whole comparisons with different baselines get the same batches, ranges, winners and refusals.
 - That vanished work seldom wins behind a noisy overhead, and that a candidate with random slow calls is seldom refused.
