@@ -36,6 +36,10 @@ const min_ticks = 100
 // ticks alone could outweigh the margin, however many blocks were run.
 const ticks_per_margin = 20.0
 
+// In a round, a candidate is forecast to take this percentage of the ten readings that settled its
+// sizes. That's its mean batch, plus a fifth for the extra calls.
+const forecast_percent = 12
+
 // The length of the clock's tick, in nanoseconds. It's safe to overstate it.
 pub type Resolution = Int where 1 <= it <= Int.max_value() / min_ticks
 
@@ -128,7 +132,8 @@ ReportError is Shown {
 }
 
 // Candidates are calibrated one at a time, and `settled` has the sizes of those that are done.
-data Calibrating { settled: List<Sizes>, current: Calibration }
+// `settled_ns` is the sum of the readings that settled those sizes.
+data Calibrating { settled: List<Sizes>, settled_ns: i128, current: Calibration }
 
 type Stage = calibrating(Calibrating) | measuring(Measurement) | unmeasurable(Text)
 
@@ -146,6 +151,10 @@ pub type Comparison {
 
   // How many rounds will be measured. A round has one batch of each candidate.
   pub readonly planned_rounds: Int,
+
+  // How long one block should take, going by calibration. It's no promise. It's none until every
+  // candidate is calibrated, or if an Int can't count it.
+  pub readonly block_forecast_ns: Nanoseconds?,
   resolution_ns: Resolution,
   options: Options,
 
@@ -202,10 +211,11 @@ pub fn Comparison.new(
     options.blocks.checked_mul(schedule.rounds_per_block(names.size)) else fail :too_many_rounds
   baseline = find_baseline(names, options)
   target_ns = calibration_target(resolution_ns, options) else fail :margin_too_fine
-  stage = calibrating([], target_ns, options.max_calls)
+  stage = calibrating([], 0, target_ns, options.max_calls)
   Comparison {
     names,
     planned_rounds,
+    block_forecast_ns: none,
     resolution_ns,
     options,
     baseline,
@@ -348,7 +358,13 @@ pub fn Comparison.record(edit self, batch: Batch, elapsed_ns: Int) fails RecordE
       :unmeasurable => @stage = :unmeasurable(@names[batch.candidate])
       :settled(sizes) => {
         settled = state.settled + [sizes]
-        @stage = @stage_after(settled)
+        settled_ns = state.settled_ns + state.current.total_ns()
+        if settled.size < @names.size {
+          @stage = calibrating(settled, settled_ns, @target_ns, @options.max_calls)
+        } else {
+          @stage = @measuring(settled)
+          @block_forecast_ns = forecast_block_ns(settled_ns, @names.size)
+        }
       }
     }
     :measuring(measured) => measured.record(elapsed_ns)
@@ -356,9 +372,8 @@ pub fn Comparison.record(edit self, batch: Batch, elapsed_ns: Int) fails RecordE
   }
 }
 
-// Goes on to calibrate the next candidate, or to the measured rounds if they all have sizes.
-fn Comparison.stage_after(self, take settled: List<Sizes>) -> Stage {
-  if settled.size < @names.size { return calibrating(settled, @target_ns, @options.max_calls) }
+// The start of the measured rounds, once every candidate has sizes.
+fn Comparison.measuring(self, take settled: List<Sizes>) -> Stage {
   plan = Plan {
     sizes: settled,
     blocks: @options.blocks,
@@ -370,8 +385,19 @@ fn Comparison.stage_after(self, take settled: List<Sizes>) -> Stage {
   :measuring(Measurement.new(plan))
 }
 
-fn calibrating(take settled: List<Sizes>, target_ns: Nanoseconds, max_calls: CallLimit) -> Stage {
-  :calibrating(Calibrating { settled, current: Calibration.new(target_ns, max_calls) })
+fn calibrating(
+  take settled: List<Sizes>,
+  settled_ns: i128,
+  target_ns: Nanoseconds,
+  max_calls: CallLimit,
+) -> Stage {
+  :calibrating(Calibrating { settled, settled_ns, current: Calibration.new(target_ns, max_calls) })
+}
+
+// Returns none if the time is too large to count.
+fn forecast_block_ns(settled_ns: i128, candidates: schedule.CandidateCount) -> Nanoseconds? {
+  percent = forecast_percent * schedule.rounds_per_block(candidates)
+  Int.of(try settled_ns.mul_div(percent, 100, :ceiling))
 }
 
 // How many of the planned rounds have been run. It's 0 during calibration.

@@ -144,6 +144,11 @@ fn Calibration.clears_target(self) -> Bool {
     and @long_readings.all(long => @short_readings.all(short => long - short >= @target_ns))
 }
 
+// The sum of the readings. Once the sizes have settled, they're the ten that settled them.
+pub fn Calibration.total_ns(self) -> i128 {
+  @short_readings.sum(ns => i128(ns)) + @long_readings.sum(ns => i128(ns))
+}
+
 // Lets a claim describe `record`, which it can't call.
 pub fn with_reading(
   take calibration: Calibration,

@@ -1,0 +1,119 @@
+// Reads the forecast of a block's time, as a caller would.
+
+import fairbench { Batch, Comparison, Options }
+import random
+
+const tick = 100
+const ms = 1_000_000
+const old_and_new: List<Text> = ["old", "new"]
+
+// Runs calibration, during which there's no forecast, and returns its readings.
+fn calibrate(edit comparison: Comparison, time: fn(Batch) -> Int) -> List<(Batch, Int)> {
+  var readings = List<(Batch, Int)>()
+  while comparison.next() is some(batch) and batch.place is none {
+    expect comparison.block_forecast_ns is none
+    elapsed_ns = time(batch)
+    comparison.record(batch, elapsed_ns)
+    readings.push((batch, elapsed_ns))
+  }
+
+  readings
+}
+
+// Runs the measured rounds, none of whose readings changes the forecast.
+fn measure(edit comparison: Comparison, time: fn(Batch) -> Int) {
+  forecast_ns = comparison.block_forecast_ns
+  while comparison.next() is some(batch) {
+    comparison.record(batch, time(batch))
+    expect comparison.block_forecast_ns == forecast_ns
+  }
+}
+
+test "the reading that ends calibration brings the forecast" {
+  var comparison = Comparison.new(old_and_new, tick)
+  readings = calibrate(edit comparison, batch => [100, 150][batch.candidate] * ms * batch.calls)
+  expect readings.size == 20 and readings.sum(((_, ns)) => ns) == 6250 * ms
+  expect comparison.block_forecast_ns == 3_000_000_000
+}
+
+test "the forecast for three candidates counts their twelve rounds" {
+  var comparison = Comparison.new(["a", "b", "c"], tick)
+  _ = calibrate(edit comparison, batch => 1000 * ms * batch.calls)
+  expect comparison.block_forecast_ns == 108_000_000_000
+}
+
+test "the forecast leaves out the readings of smaller sizes" {
+  var comparison = Comparison.new(old_and_new, tick)
+  readings = calibrate(edit comparison, batch => 25 + 100 * batch.calls)
+  expect readings.size == 72 and readings[71].0.calls == 32_768
+  expect comparison.block_forecast_ns == 19_661_040
+}
+
+test "the forecast is rounded up, and stays the same though the calls slow down" {
+  var comparison = Comparison.new(old_and_new, tick)
+  _ = calibrate(edit comparison, batch => {
+    100 * ms * batch.calls + 100 * ms * Int(batch.number == 1) + Int(batch.number == 2)
+  })
+
+  measure(edit comparison, batch => 200 * ms * batch.calls)
+  expect comparison.completed_rounds() == 120
+  expect comparison.block_forecast_ns == 2_448_000_001
+}
+
+test "a forecast that's too large to count is none, and there's still a report" {
+  (cost, wanted) = each<(Int, Int?)>((10.pow(17), 2_400_000_000_000_000_000), (10.pow(18), none))
+  var comparison = Comparison.new(old_and_new, tick)
+  _ = calibrate(edit comparison, batch => cost * batch.calls)
+  measure(edit comparison, batch => cost * batch.calls)
+  expect comparison.block_forecast_ns == wanted
+  expect comparison.report().verdict() == :inconclusive
+}
+
+// Without the extra, the readings add up to 1.92 × 10^19 ns, which is more than an Int can count.
+test "the largest forecast that an Int can count is given" {
+  (extra_ns, wanted) =
+    each<(Int, Int?)>((15_358_410_114_116_264, Int.max_value()), (15_358_410_114_116_265, none))
+  var comparison = Comparison.new(old_and_new, tick)
+  _ = calibrate(edit comparison, batch => {
+    384 * 10.pow(15) * batch.calls + extra_ns * Int(batch.number == 1)
+  })
+
+  expect comparison.block_forecast_ns == wanted
+}
+
+test "there's no forecast if a candidate is unmeasurable in calibration" {
+  (costs, idle) = each(([0, 0], 0), ([100 * ms, 0], 1))
+  var comparison = Comparison.new(old_and_new, tick)
+  _ = calibrate(edit comparison, batch => costs[batch.candidate] * batch.calls)
+  expect comparison.report() fails :unmeasurable(name) and name == old_and_new[idle]
+  expect comparison.block_forecast_ns is none
+}
+
+test "the forecast stays though a candidate proves unmeasurable in the rounds" {
+  var comparison = Comparison.new(old_and_new, tick)
+  _ = calibrate(edit comparison, batch => 100 * ms * batch.calls)
+  measure(edit comparison, _ => 0)
+  expect comparison.report() fails :unmeasurable("old")
+  expect comparison.block_forecast_ns == 2400 * ms
+}
+
+// Stalls spoil some attempts partway, and the small limit makes a candidate try its sizes again.
+test "the forecast agrees with each candidate's last ten readings" {
+  (count, rounds) = each((2, 4), (3, 12), (4, 8), (5, 20))
+  max_calls = each(1200, 1 << 40)
+  var rng = random.new(each(0..10))
+  options = Options { min_batch_ns: 30_000, max_calls }
+  var comparison = Comparison.new(List.filled_by(count, i => "{i}"), tick, options)
+  readings = calibrate(edit comparison, batch => {
+    stall_ns = if rng.below(25) == 0 { 100_000 } else { 0 }
+    [40, 700, 41, 9000, 150][batch.candidate] * batch.calls + rng.below(500) + stall_ns
+  })
+
+  var total_ns = 0
+  for candidate in 0..count {
+    own = readings.filter(((batch, _)) => batch.candidate == candidate)
+    total_ns += own.last_items(10).sum(((_, ns)) => ns)
+  }
+
+  expect comparison.block_forecast_ns == (total_ns * rounds * 12).ceil_div(100)
+}
