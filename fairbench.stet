@@ -93,6 +93,7 @@ pub type SetupError =
   | unknown_baseline(Text)
   | margin_too_fine
 
+pub type BlocksError = too_many_rounds | already_measuring
 pub type RecordError = unexpected_batch | negative_reading(Int)
 pub type ReportError = unfinished | unmeasurable(Text) | disturbed(Text)
 
@@ -105,6 +106,15 @@ SetupError is Shown {
       :unknown_baseline(name) => "{name} is Options.baseline, but no candidate has that name"
       :margin_too_fine =>
         "on this clock, Options.margin needs batches of more nanoseconds than an Int can count"
+    }
+  }
+}
+
+BlocksError is Shown {
+  fn text(self) -> LogLine {
+    match self {
+      :too_many_rounds => SetupError.too_many_rounds.text()
+      :already_measuring => "the blocks can't change once a measured batch has been recorded, or the number of rounds could depend on who is ahead"
     }
   }
 }
@@ -207,8 +217,7 @@ pub fn Comparison.new(
     if names[..index].has(name) { fail :duplicate_name(name) }
   }
 
-  planned_rounds =
-    options.blocks.checked_mul(schedule.rounds_per_block(names.size)) else fail :too_many_rounds
+  planned_rounds = rounds_in(options.blocks, names.size) else fail :too_many_rounds
   baseline = find_baseline(names, options)
   target_ns = calibration_target(resolution_ns, options) else fail :margin_too_fine
   stage = calibrating([], 0, target_ns, options.max_calls)
@@ -223,6 +232,11 @@ pub fn Comparison.new(
     recorded: 0,
     stage,
   }
+}
+
+// Returns none if there are too many to count.
+fn rounds_in(blocks: BlockCount, candidates: schedule.CandidateCount) -> Int? {
+  blocks.checked_mul(schedule.rounds_per_block(candidates))
 }
 
 fn find_baseline(names: [Text], options: Options) -> Size? fails SetupError {
@@ -249,6 +263,21 @@ spec fn is_target(target_ns: Int, tick: Int, options: Options) -> Bool {
   if options.baseline is none { return target_ns == usual_ns }
   (20.0 / options.margin).ceil().to_int() is some(ticks)
     and target_ns == max(usual_ns, ticks * tick)
+}
+
+// Changes the number of blocks, and keeps the calibration. It's refused once a measured batch has
+// been recorded, since stopping early or going on while one candidate looks ahead would name false
+// winners. If it fails, nothing has changed.
+pub fn Comparison.set_blocks(edit self, blocks: BlockCount) fails BlocksError {
+  planned_rounds = rounds_in(blocks, @names.size) else fail :too_many_rounds
+  if blocks == @options.blocks { return }
+  if @stage is :measuring(measured) {
+    if measured.has_begun() { fail :already_measuring }
+    @stage = @measuring(measured.plan.sizes, blocks)
+  }
+
+  @options.blocks = blocks
+  @planned_rounds = planned_rounds
 }
 
 // Returns the batch to run now, which stays the same until it's recorded. Returns none when it's
@@ -362,7 +391,7 @@ pub fn Comparison.record(edit self, batch: Batch, elapsed_ns: Int) fails RecordE
         if settled.size < @names.size {
           @stage = calibrating(settled, settled_ns, @target_ns, @options.max_calls)
         } else {
-          @stage = @measuring(settled)
+          @stage = @measuring(settled, @options.blocks)
           @block_forecast_ns = forecast_block_ns(settled_ns, @names.size)
         }
       }
@@ -373,10 +402,10 @@ pub fn Comparison.record(edit self, batch: Batch, elapsed_ns: Int) fails RecordE
 }
 
 // The start of the measured rounds, once every candidate has sizes.
-fn Comparison.measuring(self, take settled: List<Sizes>) -> Stage {
+fn Comparison.measuring(self, take settled: List<Sizes>, blocks: BlockCount) -> Stage {
   plan = Plan {
     sizes: settled,
-    blocks: @options.blocks,
+    blocks,
     seed: @options.seed,
     resolution_ns: @resolution_ns,
     max_calls: @options.max_calls,

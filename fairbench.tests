@@ -461,6 +461,8 @@ test "each error says what went wrong" {
   expect "{SetupError.unknown_baseline("Old")}"
     == `"Old" is Options.baseline, but no candidate has that name`
   expect "{SetupError.margin_too_fine}".contains("Options.margin")
+  expect "{BlocksError.too_many_rounds}" == "{SetupError.too_many_rounds}"
+  expect "{BlocksError.already_measuring}".contains("once a measured batch has been recorded")
   expect "{RecordError.unexpected_batch}" == "the comparison isn't waiting for that batch"
   expect "{RecordError.negative_reading(-3)}" == "a batch can't take -3 ns"
   expect "{ReportError.disturbed("merge sort")}".starts_with(`the timing of "merge sort" was`)

@@ -110,6 +110,9 @@ pub fn Measurement.new(take plan: Plan) -> Measurement {
   }
 }
 
+// Whether any reading has been taken.
+pub fn Measurement.has_begun(self) -> Bool { @place != Place { block: 0, round: 0, position: 0 } }
+
 pub fn Measurement.is_finished(self) -> Bool { @place.block == @plan.blocks }
 
 pub fn Measurement.next(self) -> Turn? {
