@@ -156,6 +156,12 @@ spec fn Stage.calibrated_sizes(self) -> [Sizes] {
   }
 }
 
+// Whether a measured reading has been recorded, so that the caller may know who is ahead.
+spec fn Stage.has_measured(self) -> Bool {
+  self is :measuring(measured)
+    and measured.place.block + measured.place.round + measured.place.position > 0
+}
+
 pub type Comparison {
   pub readonly names: List<Text>,
 
@@ -183,6 +189,7 @@ pub type Comparison {
   claim is_target(@target_ns, @resolution_ns, @options)
   claim if @stage is :calibrating(state) {
     state.settled.size < @names.size
+      and state.settled_ns >= 0
       and state.current.target_ns == @target_ns
       and state.current.max_calls == @options.max_calls
   }
@@ -198,6 +205,24 @@ pub type Comparison {
   // Batches that were always the same size could stay in step with a candidate's periodic work.
   claim every sizes in @stage.calibrated_sizes() { measurement.can_vary(sizes, @options.max_calls) }
 
+  // Nothing can cut the rounds short or add to them once a candidate could be seen to be ahead.
+  claim every method {
+    if (old @stage).has_measured() {
+      @stage.has_measured() and @planned_rounds == old @planned_rounds
+    }
+  }
+
+  // A caller can divide its time by the forecast.
+  claim @block_forecast_ns != 0
+
+  // There's no forecast until every candidate is calibrated, and then it stays the same.
+  claim if @block_forecast_ns is not none { @stage.calibrated_sizes().size == @names.size }
+  claim every method {
+    if old @stage is :measuring(_) {
+      @stage is :measuring(_) and @block_forecast_ns == old @block_forecast_ns
+    }
+  }
+
 pub fn Comparison.new(
   take names: List<Text>,
   resolution_ns: Resolution,
@@ -209,6 +234,7 @@ pub fn Comparison.new(
       and result.resolution_ns == resolution_ns
       and result.stage is :calibrating(state)
       and state.settled.is_empty()
+      and state.settled_ns == 0
       and state.current.is_fresh()
   }
 
@@ -269,11 +295,23 @@ spec fn is_target(target_ns: Int, tick: Int, options: Options) -> Bool {
 // been recorded, since stopping early or going on while one candidate looks ahead would name false
 // winners. If it fails, nothing has changed.
 pub fn Comparison.set_blocks(edit self, blocks: BlockCount) fails BlocksError {
+  spec rounds = blocks * schedule.rounds_per_block(old @names.size)
+
+  claim if rounds > Int.max_value() {
+    fails :too_many_rounds
+  } else if (old @stage).has_measured() and rounds != old @planned_rounds {
+    fails :already_measuring
+  } else {
+    succeeds and @planned_rounds == rounds
+  }
+
+  claim if fails or (old @stage).has_measured() { identical(self, old self) }
+
   planned_rounds = rounds_in(blocks, @names.size) else fail :too_many_rounds
   if blocks == @options.blocks { return }
   if @stage is :measuring(measured) {
     if measured.has_begun() { fail :already_measuring }
-    @stage = @measuring(measured.plan.sizes, blocks)
+    @stage = @measuring(copy measured.plan.sizes, blocks)
   }
 
   @options.blocks = blocks
@@ -363,6 +401,18 @@ pub fn Comparison.record(edit self, batch: Batch, elapsed_ns: Int) fails RecordE
     }
   }
 
+  // The forecast is made from the readings that settled each candidate's sizes, and no others.
+  claim if succeeds and old @stage is :calibrating(before) {
+    if calibration.with_reading(before.current, elapsed_ns) returns (current, outcome) {
+      settled_ns = before.settled_ns + if outcome is :settled(_) { current.total_ns() } else { 0 }
+      match @stage {
+        :calibrating(after) => after.settled_ns == settled_ns
+        :measuring(_) => is_forecast(@block_forecast_ns, settled_ns, @names.size)
+        :unmeasurable(_) => @block_forecast_ns is none
+      }
+    }
+  }
+
   // A calibration reading leaves nothing in what the report is made from.
   claim if succeeds and batch.place is none and @stage is :measuring(measured) {
     measured.has_no_readings()
@@ -425,8 +475,26 @@ fn calibrating(
 
 // Returns none if the time is too large to count.
 fn forecast_block_ns(settled_ns: i128, candidates: schedule.CandidateCount) -> Nanoseconds? {
+  proved require settled_ns >= 0
+
+  claim is_forecast(result, settled_ns, candidates)
+
   percent = forecast_percent * schedule.rounds_per_block(candidates)
   Int.of(try settled_ns.mul_div(percent, 100, :ceiling))
+}
+
+// Whether it's the readings' sum times the rounds in a block times 0.12, rounded up, or none if an
+// Int can't count that.
+spec fn is_forecast(
+  forecast_ns: Nanoseconds?,
+  settled_ns: Int,
+  candidates: schedule.CandidateCount,
+) -> Bool {
+  hundredths = settled_ns * schedule.rounds_per_block(candidates) * 12
+  match forecast_ns {
+    some(ns) => 100 * (ns - 1) < hundredths <= 100 * ns
+    none => hundredths > 100 * Int.max_value()
+  }
 }
 
 // How many of the planned rounds have been run. It's 0 during calibration.

@@ -146,6 +146,8 @@ fn Calibration.clears_target(self) -> Bool {
 
 // The sum of the readings. Once the sizes have settled, they're the ten that settled them.
 pub fn Calibration.total_ns(self) -> i128 {
+  claim result == @short_readings.sum() + @long_readings.sum()
+
   @short_readings.sum(ns => i128(ns)) + @long_readings.sum(ns => i128(ns))
 }
 
