@@ -84,6 +84,50 @@ The outcome is `:failed` if any candidate regressed, else `:undecided` if any is
 
 Only an undecided outcome has a suggestion. Each undecided candidate needs blocks × (ln(high / low) / ln(1 + margin))² blocks, rounded up. The suggestion is the largest need, and at least twice the present blocks. There's none if that's over 100,000, if any cost is untimed, or if an undecided range reaches 0 or infinity.
 
+## Fitting a time limit
+When calibration ends, `block_forecast_ns` says how long one block should take, and `set_blocks` changes the number of blocks without calibrating again. This program runs as many as should fit in 10 s.
+
+```stet
+import you/fairbench { BlockCount, Comparison }
+
+const limit_ns = 10_000_000_000
+
+fn main() -> u8 {
+  deadline = FineClock.nanos() + limit_ns
+  var comparison = Comparison.new(["sqrt", "pow"], resolution_ns: 100)
+  var x = 1.0, is_fitted = false
+  while comparison.next() is some(batch) {
+    start = FineClock.nanos()
+    if batch.candidate == 0 {
+      for i in 0..batch.calls { x = (x + F64(i)).sqrt() }
+    } else {
+      for i in 0..batch.calls { x = (x + F64(i)).pow(0.5) }
+    }
+
+    comparison.record(batch, FineClock.nanos() - start)
+    if not is_fitted and comparison.block_forecast_ns is some(block_ns) {
+      usable_ns = (deadline - FineClock.nanos()) * 3 / 4  // The rest is in case it's too low.
+      blocks = BlockCount.of(usable_ns / block_ns) else {
+        Log.line("there's no time for two blocks")
+        return 1
+      }
+
+      comparison.set_blocks(blocks)
+      is_fitted = true
+    }
+  }
+
+  Console.print("x = {x}\n{comparison.report()}")
+  0
+}
+```
+
+**The forecast is no promise.** It only knows calibration's readings, so the blocks take longer if the calls slow down or the machine gets busy, and it leaves out whatever you do between batches. Nothing stops a comparison at your limit, so leave some room.
+
+The forecast adds up the five short and five long readings that settled each candidate's batch sizes, multiplies by the rounds in a block and by 0.12, and rounds up. That's each candidate's mean batch in every round, plus a fifth for the extra calls.
+
+**Change the blocks before you record the first measured batch,** which is the first that has a `place`. Until then you may raise or lower them as often as you like, and you get the batches and the report of a comparison that had that many from the start. After that a change is refused, since stopping early or going on while one candidate looks ahead would name false winners.
+
 ## Calls
 Times are in nanoseconds, and a candidate is an index into the names.
 
@@ -93,6 +137,8 @@ Times are in nanoseconds, and a candidate is an index into the names.
 | `comparison.next()` | Returns the batch to time, or none at the end. |
 | `comparison.record(batch, elapsed_ns)` | Takes the whole batch's time. It fails for any other batch, or a negative time. |
 | `comparison.planned_rounds`, `completed_rounds()` | Show progress. |
+| `comparison.block_forecast_ns` | How long one block should take. It's none until every candidate is calibrated, or if an Int can't count it. Once there is one, it stays the same. |
+| `comparison.set_blocks(blocks)` | Changes the number of blocks, to at least 2. It fails with `:too_many_rounds` if an Int can't count the rounds, or else `:already_measuring` for a different number once a measured batch has been recorded. If it fails, nothing has changed. |
 | `comparison.report()` | Fails with `:unfinished` before the last round, or `:unmeasurable(name)` if a candidate's batches never grew long enough, or its measured work couldn't be timed (step 5). It fails with `:disturbed(name)` if a pause or other noise swamped a winner's cost, and then you only need to run the comparison again. |
 | `report.costs_ns[a]`, `report.ratio(a, b)` | An `Estimate { value, low, high }` of a's cost, or of a's divided by b's. A ratio's `high` is infinite if b's cost can't be told from zero. |
 | `report.verdict_between(a, b)` | `:winner(candidate)` or `:inconclusive`, which doesn't mean equal. |
@@ -126,6 +172,9 @@ The ranges assume that blocks are roughly independent and normal, and they descr
 - Calibration readings never enter the estimate: the measured rounds start with no readings, and the report is made from those rounds alone. Calibration does choose the batch sizes.
 - No winner is named while the ratio's interval includes 1. A report names one whenever it lies wholly to one side, and it's the one that the interval favors. An overall winner beats every other candidate.
 - No reading changes the planned number of rounds or their order, and there's no report until all are done.
+- Once a measured reading has been recorded, nothing changes the planned rounds. Until then, a change of blocks is accepted exactly when an Int can count its rounds, and the planned rounds show it at once. One that's refused changes nothing.
+- A change of blocks at the start gives the very comparison that starts with that many, and a change after a reading of calibration gives the same one as a change before it. So a changed comparison gets the same batches and report. That last step, over a whole run, is only tested.
+- There's no forecast until every candidate is calibrated, and then it never changes. It follows the formula above, on just the readings that settled the sizes, and is none only if an Int can't count it. It's never 0. That says nothing about how long a block really takes.
 - A reading is taken exactly when it's for the requested batch and isn't negative, and only once. One that's refused changes nothing.
 - Calibration accepts sizes exactly when they pass the test in step 1, on that candidate's own readings. Each candidate is then measured at its own sizes, give or take half a short batch, and no batch has more than `max_calls`.
 - Under every limit that's allowed, a round's random draw can change the calls in each candidate's batches. That the draws do vary is only tested.
@@ -150,4 +199,4 @@ The proofs cover calls that return. They stop at the formulas: they say what goe
 - That a pair gets the same verdict in either order, and the balance of who follows whom.
 - The default options, which comparisons `new` refuses, which of several candidates with the same error is named, and the printed text, including which name it prints as the winner.
 
-The ranges of the resolution, the options and a candidate's index are checked at run time, and breaking one panics. Nothing checks the tick that you state. And if the overhead varies by far more than 10 ticks, work that vanished after calibration can still get past step 5 by luck, in about 2% of such noisy comparisons with the default options, and in more with few blocks. With two or five blocks, it passes in about one in five.
+The ranges of the resolution, the options, a changed number of blocks and a candidate's index are checked at run time, and breaking one panics. Nothing checks the tick that you state. And if the overhead varies by far more than 10 ticks, work that vanished after calibration can still get past step 5 by luck, in about 2% of such noisy comparisons with the default options, and in more with few blocks. With two or five blocks, it passes in about one in five.

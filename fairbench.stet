@@ -8,7 +8,8 @@
 //
 //     verdict = comparison.report().verdict()
 //
-// With `Options.baseline`, the report also has a check that a build can pass or fail on.
+// With `Options.baseline`, the report also has a check that a build can pass or fail on. To fit a
+// time limit, read `block_forecast_ns` when calibration ends, and call `set_blocks`.
 //
 // It runs nothing and reads no clock itself. All times are in nanoseconds.
 
