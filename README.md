@@ -168,27 +168,42 @@ Times are in nanoseconds, and a candidate is an index into the names.
 The ranges assume that blocks are roughly independent and normal, and they describe this run. They can't see a bias that lasts throughout it, such as code layout. Your own loop counts as part of a call. If a result is inconclusive, run one longer comparison, since repeating until there's a winner will find false ones.
 
 ## What's proved
+The proofs stop at the formulas. They say what goes into the fit and the ranges, and not that the numbers that come out are right. So a rule below about a winner or a check says that it follows from the reported range, and not that the range holds the true ratio. REVIEWS.md has cases where it often doesn't. The proofs also cover only calls that return, so they don't rule out a panic.
+
+**Rounds and readings**
 - Within a completed block, every candidate has had every position equally often. Each round has each candidate once, and no turn is skipped or repeated.
-- Calibration readings never enter the estimate: the measured rounds start with no readings, and the report is made from those rounds alone. Calibration does choose the batch sizes.
-- No winner is named while the ratio's interval includes 1. A report names one whenever it lies wholly to one side, and it's the one that the interval favors. An overall winner beats every other candidate.
 - No reading changes the planned number of rounds or their order, and there's no report until all are done.
-- Once a measured reading has been recorded, nothing changes the planned rounds. Until then, a change of blocks is accepted exactly when an Int can count its rounds, and the planned rounds show it at once. One that's refused changes nothing.
-- A change of blocks at the start gives the very comparison that starts with that many, and a change after a reading of calibration gives the same one as a change before it. So a changed comparison gets the same batches and report. That last step, over a whole run, is only tested.
-- There's no forecast until every candidate is calibrated, and then it never changes. It follows the formula above, on just the readings that settled the sizes, and is none only if an Int can't count it. It's never 0. That says nothing about how long a block really takes.
 - A reading is taken exactly when it's for the requested batch and isn't negative, and only once. One that's refused changes nothing.
-- Calibration accepts sizes exactly when they pass the test in step 1, on that candidate's own readings. Each candidate is then measured at its own sizes, give or take half a short batch, and no batch has more than `max_calls`.
-- Under every limit that's allowed, a round's random draw can change the calls in each candidate's batches. That the draws do vary is only tested.
-- A finished comparison has a report exactly when it passes step 5, and otherwise its error names a candidate that the clock couldn't time. So no winner has a cost of 0. This is checked on every call of `report()`: batches that became too brief are still run, but never reported.
-- A candidate is called disturbed only if it would win a pair with a mean cost that's too small for the clock, its work showed in over three quarters of the blocks, and no candidate is unmeasurable. Once the rounds are done, one whose work showed that often is called unmeasurable only if a batch or a block of it was too brief.
-- A measured reading counts once, for the candidate and the size that were asked for. A block's cost is fitted from equally many short and long batches, so adding the same overhead to each leaves it exactly the same. A block's short rounds draw as many extra calls as its long ones, but that those cancel in the fit is only tested.
-- Each range is made from its own candidates' block costs and clock errors. With n candidates, the risk is split among n costs or n(n - 1)/2 pairs, and there's one degree of freedom fewer than there are blocks.
-- A report has a check exactly when a baseline was named, and it uses that baseline and your margin. Every other candidate has the finding that the table gives for its own range, and the baseline has none.
-- A check passes exactly when every cost was timed and no other candidate's range against the baseline reaches above 1 + margin. It fails exactly when a candidate regressed.
+- A measured reading counts once, for the candidate and the size that were asked for.
+
+**Calibration and batch sizes**
+- Calibration readings never enter the estimate. They do choose the batch sizes.
+- Calibration accepts sizes exactly when the candidate's own readings pass the test in step 1. The margin only affects that test if there's a baseline. That the sizes double until then, and that calibration ends, are only tested.
+- Each candidate is measured at its own sizes, give or take half a short batch, rounded up. No batch has more than `max_calls`.
+- Every `max_calls` that's allowed leaves room for each candidate's measured batches to vary in size. That they do vary is only tested.
+
+**Costs and winners**
+- Adding the same overhead to each of a candidate's batches in a block leaves its cost in that block exactly the same.
+- A block's short rounds draw as many extra calls as its long ones. That those cancel in the fit is only tested.
+- Each range is made from its own candidates' costs in each block, and their allowance for the clock. With n candidates, the risk is split among n costs or n(n - 1)/2 pairs, and there's one degree of freedom fewer than there are blocks.
+- A pair has no winner while its ratio's range includes 1. Otherwise, the winner is the one that the range favors. An overall winner beats every other candidate.
+
+**Refused reports**
+- A finished comparison has a report exactly when it passes step 5, so no winner has a cost of 0. Otherwise, its error names a candidate that failed that step. This is checked on every call of `report()`: batches that became too brief are still run, but never reported.
+- A candidate is called disturbed only if it would win a pair with a mean cost that's too small for the clock, its work showed in over three quarters of the blocks, and no candidate is unmeasurable. That doesn't show that the machine was at fault, since the candidate's own slow calls can look the same.
+- Once the rounds are done, a candidate whose work showed in over three quarters of the blocks is called unmeasurable only if one of its batches or blocks was too brief.
+
+**Checks against a baseline**
+- A report has a check exactly when you named a baseline, and it uses that baseline and your margin. The baseline has no finding, and every other candidate has the one that the table of findings gives for its own range.
+- A check passes exactly when every cost was timed, and no other candidate's range against the baseline reaches above 1 + margin. It fails exactly when a candidate's finding is `:regressed`.
 - A regressed candidate loses `verdict_between(candidate, baseline)`, and an improved one wins it.
-- A check changes none of a report's ranges, and calibration only allows for the margin if there's a baseline.
+- A check changes none of the ranges that the readings give. Naming a baseline can still make the batches longer.
 - Blocks are only suggested for an undecided check whose costs were all timed, and then from twice the present blocks to 100,000. The number itself, and that there is one when there should be, are only tested.
 
-The proofs cover calls that return. They stop at the formulas: they say what goes into the fit and the intervals, and not that the numbers that come out are right.
+**The forecast, and changing the blocks**
+- There's no forecast until every candidate is calibrated. After that it's none only if an Int can't count it, and it never changes. It follows the formula in "Fitting a time limit", and is never 0. That says nothing about how long a block really takes.
+- Until a measured reading is recorded, a change to 2 or more blocks is accepted exactly when an Int can count its rounds, and the planned rounds show it at once. After that, nothing changes the planned rounds. A change that's refused changes nothing.
+- Changing the blocks at the start is the same as starting with that many. Changing them just after a calibration reading is the same as changing them just before it. That a whole run then gets the same batches and report is only tested.
 
 ## What's only tested
 - The arithmetic of the fit, of Student's t and of the intervals. Tests use reference values, and a plain model that works out whole reports from the raw readings, for 2 to 6 candidates and 2 to 30 blocks.
