@@ -46,3 +46,76 @@ test "a pause in calibration doesn't set two filling collections apart" {
 
   expect misled <= 12
 }
+
+// How a call's cost goes with its place in a batch.
+type Curve = steady | filling | warming | spilling
+
+fn Curve.time_ns(self, calls: Int) -> Int {
+  match self {
+    :steady => 100 * calls
+    :filling => filling_ns(calls)
+    :warming => 100 * calls + 200 * min(calls, 10_000)
+    :spilling => 100 * calls + 200 * max(calls - 10_000, 0)
+  }
+}
+
+// A multiple of a curve's time, and which of a candidate's batches is paused for 10 ms.
+data Candidate { percent: Percent, paused_batch: u8 }
+type Percent = Int where 25 <= it <= 1600
+type Target = Int where 100_000 <= it <= 5_000_000
+type Limit = Int where 1000 <= it <= 1 << 20
+
+// What a caller can tell of a candidate from its last ten readings in calibration.
+data Settled { short: Int, call_ns: F64 }
+
+fn settled(readings: [(Batch, Int)], candidate: Size) -> Settled {
+  own = readings.filter(((batch, _)) => batch.candidate == candidate and batch.place is none)
+  last = own.last_items(10)
+  Settled {
+    short: last[0].0.calls,
+    call_ns: F64(last.sum(((_, ns)) => ns)) / F64(last.sum(((batch, _)) => batch.calls)),
+  }
+}
+
+fn are_alike(a: Settled, b: Settled) -> Bool {
+  max(a.short, b.short) <= 4 * min(a.short, b.short)
+    and max(a.call_ns, b.call_ns) <= 4.0 * min(a.call_ns, b.call_ns)
+}
+
+fn measured_calls(readings: [(Batch, Int)], candidate: Size) -> List<Int> {
+  own = readings.filter(((batch, _)) => batch.candidate == candidate and batch.place is not none)
+  own.map(((batch, _)) => batch.calls)
+}
+
+test "like candidates run the same batches, and get their true ratio, whatever their calls cost" (
+  curve: Curve,
+  drawn: [Candidate; 3],
+  min_batch_ns: Target,
+  limit: Limit?,
+  seed: Int,
+) {
+  count = each(2, 3)
+  options = Options { blocks: 3, min_batch_ns, max_calls: limit else (1 << 40), seed }
+  var comparison = Comparison.new(List.filled_by(count, i => "{i}"), tick, options)
+  var batches_run = [0; 3]
+  readings = drive(edit comparison, batch => {
+    own = drawn[batch.candidate]
+    is_paused = batch.place is none and batches_run[batch.candidate] == own.paused_batch % 40
+    batches_run[batch.candidate] += 1
+    curve.time_ns(batch.calls) * own.percent / 100 + 10_000_000 * Int(is_paused)
+  })
+
+  expect readings.all(((batch, _)) => batch.calls <= options.max_calls)
+  if comparison.completed_rounds() == 0 {
+    expect limit is not none
+    return
+  }
+
+  all = List.filled_by(count, candidate => settled(readings, candidate))
+  if not all.all(a => all.all(b => are_alike(a, b))) { return }
+  for candidate in 1..count {
+    expect measured_calls(readings, candidate) == measured_calls(readings, 0)
+    true_ratio = F64(drawn[candidate].percent) / F64(drawn[0].percent)
+    expect comparison.report().ratio(candidate, 0).includes(true_ratio)
+  }
+}
