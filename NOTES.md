@@ -1,7 +1,7 @@
 # Notes
 
 ## Open questions
-- Is it enough that the blocks can only be changed until the first measured reading is recorded? The ticket sets no end, but a later change would break rule 4: a caller who has seen the readings could stop while one candidate is ahead, or add blocks until one wins. So it's refused, even for a build that's running out of time. Calibration's readings don't count, since they never enter the estimate.
+None.
 
 ## Rules that must always hold
 1. Within a completed block of rounds, every candidate occupies every position equally often.
@@ -19,9 +19,12 @@
 13. A comparison whose blocks were changed gets the same batches and the same report as one that had that many from the start, given the same readings.
 14. A refused change of blocks leaves the comparison as it was.
 15. There's no forecast until every candidate is calibrated, and once there is one, it stays the same.
+16. When all the candidates are within a factor of four of each other, in calibrated size and in time per call, they're measured at the same sizes.
+17. Sharing sizes never shrinks a candidate's own, and no batch exceeds `max_calls`.
 
 ## Other rules
 - The cost per call is the mean, and no reading is dropped as an outlier, since a rare slow call may be the candidate's own work. So a busy machine widens the ranges.
+- The time per call that decides whether candidates are alike includes the batches' overhead, and a factor of exactly four is alike.
 - A candidate whose batches never outgrow the clock ends the comparison at once, with an error that names it.
 - No candidate is calibrated again. One that speeds up more than tenfold after calibration may fall under 10 ticks, and be refused.
 - A cost that noise makes negative is reported as 0, unless that candidate would win a pair, and then the report is refused. If both costs of a pair are 0, their ratio is 1, with a range from 0 to infinity.

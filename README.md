@@ -73,7 +73,7 @@ A finding goes by the range of a candidate's cost divided by the baseline's. The
 
 | Finding | When |
 |-|-|
-| `:undecided` | Its cost or the baseline's is untimed: too small for the clock or only noise, by the tests of a winner's cost in step 5 below. |
+| `:undecided` | Its cost or the baseline's is untimed: too small for the clock or only noise, by the tests of a winner's cost in step 6 below. |
 | `:regressed` | The whole range is above the upper limit. |
 | `:undecided` | Part of it is above the upper limit. |
 | `:improved` | The whole range is below the lower limit. |
@@ -124,7 +124,7 @@ fn main() -> u8 {
 
 **The forecast is no promise.** It only knows calibration's readings, so the blocks take longer if the calls slow down or the machine gets busy, and it leaves out whatever you do between batches. Nothing stops a comparison at your limit, so leave some room.
 
-The forecast adds up the five short and five long readings that settled each candidate's batch sizes, multiplies by the rounds in a block and by 0.12, and rounds up. That's each candidate's mean batch in every round, plus a fifth for the extra calls.
+The forecast follows the batches that will be run. In each round, a candidate counts for 0.12 of the five short and five long readings that settled its sizes, which covers a batch of three times that short size. Where its mean measured batch has more calls or fewer, the difference is counted at the slope of those readings, so an overhead doesn't grow with it. The block's total is rounded up.
 
 **Change the blocks before you record the first measured batch,** which is the first that has a `place`. Until then you may raise or lower them as often as you like, and you get the batches and the report of a comparison that had that many from the start. After that a change is refused, since stopping early or going on while one candidate looks ahead would name false winners.
 
@@ -139,7 +139,7 @@ Times are in nanoseconds, and a candidate is an index into the names.
 | `comparison.planned_rounds`, `completed_rounds()` | Show progress. |
 | `comparison.block_forecast_ns` | How long one block should take. It's none until every candidate is calibrated, or if an Int can't count it. Once there is one, it stays the same. |
 | `comparison.set_blocks(blocks)` | Changes the number of blocks, to at least 2. It fails with `:too_many_rounds` if an Int can't count the rounds, or else `:already_measuring` for a different number once a measured batch has been recorded. If it fails, nothing has changed. |
-| `comparison.report()` | Fails with `:unfinished` before the last round, or `:unmeasurable(name)` if a candidate's batches never grew long enough, or its measured work couldn't be timed (step 5). It fails with `:disturbed(name)` if a pause or other noise swamped a winner's cost, and then you only need to run the comparison again. |
+| `comparison.report()` | Fails with `:unfinished` before the last round, or `:unmeasurable(name)` if a candidate's batches never grew long enough, or its measured work couldn't be timed (step 6). It fails with `:disturbed(name)` if a pause or other noise swamped a winner's cost, and then you only need to run the comparison again. |
 | `report.costs_ns[a]`, `report.ratio(a, b)` | An `Estimate { value, low, high }` of a's cost, or of a's divided by b's. A ratio's `high` is infinite if b's cost can't be told from zero. |
 | `report.verdict_between(a, b)` | `:winner(candidate)` or `:inconclusive`, which doesn't mean equal. |
 | `report.verdict()` | The same, for a candidate that beats all the others. |
@@ -160,12 +160,15 @@ Times are in nanoseconds, and a candidate is an index into the names.
 
 ## How it works
 1. **Calibration,** which is also the warm-up. Each candidate gets a short batch, and a long one with four times the calls. They double until five long ones all outlast five short ones by the time above, and each short one lasts a tenth of that time. Sizes that `max_calls` won't let grow get five attempts.
-2. **Rounds.** A round has one batch of each of the n candidates. A block has 2n rounds, or 4n if n is odd, in shuffled order. It's a Williams design at each batch size, which balances both positions and who follows whom in a round. Each batch gets a random number of extra calls, up to half a short batch's, so that periodic work such as a flush on every tenth call can't fall in step with the blocks. Near `max_calls`, calls are taken away instead.
-3. **Fit.** A candidate's cost in a block is the slope of time against calls, which leaves out fixed overhead.
-4. **Ranges.** Each block is one sample. Costs get Student's t intervals, and ratios get Fieller's, paired by block. Both are corrected for how many there are (Bonferroni), and widened by a tick for each reading.
-5. **The clock again,** since a candidate's work can vanish after calibration. There's no report if one of its long batches took under 10 ticks, or if all its batches in some block were less than 10 ticks apart. Nor is there one if it would beat another candidate, though on average its long batches didn't outlast its short ones by 10 ticks, or though its cost may be only noise. That's when its range reaches 0, and in a quarter or more of the blocks its fastest long batch didn't outlast its fastest short one by 10 ticks. Every planned round is still run first. The error is `:disturbed` for a candidate whose mean is too small, though its work showed in over three quarters of the blocks, and otherwise `:unmeasurable`. An unmeasurable candidate is named before a disturbed one.
+2. **Shared sizes.** Each candidate is measured at the largest sizes of any that's like it. Two are alike if they're within a factor of four, both in size and in time per call over the ten readings that settled them. So when all are alike they run the same batches, and a far slower one keeps its own.
+3. **Rounds.** A round has one batch of each of the n candidates. A block has 2n rounds, or 4n if n is odd, in shuffled order. It's a Williams design at each batch size, which balances both positions and who follows whom in a round. Each batch gets a random number of extra calls, up to half a short batch's, so that periodic work such as a flush on every tenth call can't fall in step with the blocks. Near `max_calls`, calls are taken away instead.
+4. **Fit.** A candidate's cost in a block is the slope of time against calls, which leaves out fixed overhead.
+5. **Ranges.** Each block is one sample. Costs get Student's t intervals, and ratios get Fieller's, paired by block. Both are corrected for how many there are (Bonferroni), and widened by a tick for each reading.
+6. **The clock again,** since a candidate's work can vanish after calibration. There's no report if one of its long batches took under 10 ticks, or if all its batches in some block were less than 10 ticks apart. Nor is there one if it would beat another candidate, though on average its long batches didn't outlast its short ones by 10 ticks, or though its cost may be only noise. That's when its range reaches 0, and in a quarter or more of the blocks its fastest long batch didn't outlast its fastest short one by 10 ticks. Every planned round is still run first. The error is `:disturbed` for a candidate whose mean is too small, though its work showed in over three quarters of the blocks, and otherwise `:unmeasurable`. An unmeasurable candidate is named before a disturbed one.
 
 The ranges assume that blocks are roughly independent and normal, and they describe this run. They can't see a bias that lasts throughout it, such as code layout. Your own loop counts as part of a call. If a result is inconclusive, run one longer comparison, since repeating until there's a winner will find false ones.
+
+**A call may have no one cost.** If it depends on how far into its batch the call comes, as when a collection fills or a cache warms, the reported cost holds only for the size that was measured, and a ratio between different sizes can mislead. Sizes can still differ between candidates that aren't alike, or between two when a third is like only one of them. `batch.calls` shows whether they do.
 
 ## What's proved
 The proofs stop at the formulas. They say what goes into the fit and the ranges, and not that the numbers that come out are right. So a rule below about a winner or a check says that it follows from the reported range, and not that the range holds the true ratio. REVIEWS.md has cases where it often doesn't. The proofs also cover only calls that return, so they don't rule out a panic.
@@ -189,7 +192,7 @@ The proofs stop at the formulas. They say what goes into the fit and the ranges,
 - A pair has no winner while its ratio's range includes 1. Otherwise, the winner is the one that the range favors. An overall winner beats every other candidate.
 
 **Refused reports**
-- A finished comparison has a report exactly when it passes step 5, so no winner has a cost of 0. Otherwise, its error names a candidate that failed that step. This is checked on every call of `report()`: batches that became too brief are still run, but never reported.
+- A finished comparison has a report exactly when it passes step 6, so no winner has a cost of 0. Otherwise, its error names a candidate that failed that step. This is checked on every call of `report()`: batches that became too brief are still run, but never reported.
 - A candidate is called disturbed only if it would win a pair with a mean cost that's too small for the clock, its work showed in over three quarters of the blocks, and no candidate is unmeasurable. That doesn't show that the machine was at fault, since the candidate's own slow calls can look the same.
 - Once the rounds are done, a candidate whose work showed in over three quarters of the blocks is called unmeasurable only if one of its batches or blocks was too brief.
 
@@ -214,4 +217,4 @@ The proofs stop at the formulas. They say what goes into the fit and the ranges,
 - That a pair gets the same verdict in either order, and the balance of who follows whom.
 - The default options, which comparisons `new` refuses, which of several candidates with the same error is named, and the printed text, including which name it prints as the winner.
 
-The ranges of the resolution, the options, a changed number of blocks and a candidate's index are checked at run time, and breaking one panics. Nothing checks the tick that you state. And if the overhead varies by far more than 10 ticks, work that vanished after calibration can still get past step 5 by luck, in about 2% of such noisy comparisons with the default options, and in more with few blocks. With two or five blocks, it passes in about one in five.
+The ranges of the resolution, the options, a changed number of blocks and a candidate's index are checked at run time, and breaking one panics. Nothing checks the tick that you state. And if the overhead varies by far more than 10 ticks, work that vanished after calibration can still get past step 6 by luck, in about 2% of such noisy comparisons with the default options, and in more with few blocks. With two or five blocks, it passes in about one in five.

@@ -42,17 +42,6 @@ These fall within limits that README.md or NOTES.md names, but could hurt a user
 Two more bugs, with candidates whose calls don't all cost the same. The two above are still open. The candidates are old and new, the baseline is old, the tick is 100 ns, and the other options are the defaults. Simulated readings are exact, with 25 ns of overhead on each batch.
 
 ### Bugs
-**1. Identical code is found regressed, and slower code is found improved.** It happens when a call's cost depends on how far into its batch it comes, as when a cache warms or a collection fills. In these cases the two candidates run in one loop, and each call does the same work for both, apart from what's stated.
-
-| Each batch | Right answer | What it reported |
-|-|-|-|
-| Real clock. Each call is one random lookup, chained to the last, in the candidate's own table of 2 MB. That was the size of the L2 cache. The tables are equal. | No winner, and the check doesn't fail | Of 100 runs, 62 named a winner and 36 failed the check, as in "1.417 (1.224 to 1.639), regressed". Another was "0.694 (0.581 to 0.850), improved". |
-| Real clock. Both make an empty `Map<Int, Int>`, and run `m[i * 7919] = i` for `i in 0..batch.calls`. | The same | Of 100 runs, 14 failed the check, as in "1.237 (1.218 to 1.255), regressed", and 2 were "improved". |
-| Real clock. Both make an empty list, and each call inserts at its front. On every 8th call, new also removes the first item and puts it back. | new is about 20% slower, so the check doesn't pass | 14 of 40 runs passed, as in "0.473 (0.457 to 0.489), improved". |
-| Simulated. A batch's i-th call, counted from 1, takes i ns in old and 1.6 × i ns in new. | new is 60% slower on every call, so the check fails | "Fastest: new", "0.792 (0.776 to 0.807), improved", passed. It passes with all of 1,000 seeds. |
-
-At 95%, about 5 runs in 100 should name a false winner. The wrong answers mostly came when the two candidates were given different batch sizes: in the first row, 52 of those 56 runs named a winner, against 10 of the other 44. The report doesn't show the sizes. README.md excepts "a bias that lasts throughout" a run, "such as code layout". But it never says that a call has to cost the same in a batch of any size, and its own examples give the loop's `i` to the work.
-
 **2. Calibration runs away when a candidate pushes onto a list.** Each candidate keeps one array for the whole comparison, and a call pushes one Int. The array starts with room for 10, and when it's full, it's copied to one of twice the size.
 
 It should finish in seconds, as it does with room for 16 at the start, which takes 3.5 s on the real clock and has long batches of about 2 million calls at most. With room for 10, the batches kept doubling in all of 12 runs. I stopped each when it asked for 134,217,728 calls, still calibrating old. By then a short batch took 1.1 s against a target of 2 ms, the process had used 2.6 GB, and both were doubling with each trial. So the caller would run out of memory, with no error and no forecast.

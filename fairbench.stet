@@ -15,9 +15,11 @@
 
 pub module
 
-import ./plan/calibration { Calibration, Sizes }
+import ./plan/calibration { Calibrated, Calibration, Sizes }
+import ./plan/forecast
 import ./plan/measurement { Measurement, Plan }
 import ./plan/schedule
+import ./plan/sharing
 import ./stats/check
 import ./stats/estimate
 import ./stats/report
@@ -36,10 +38,6 @@ const min_ticks = 100
 // With a baseline, the margin's share of that time also has to span this many ticks. Otherwise the
 // ticks alone could outweigh the margin, however many blocks were run.
 const ticks_per_margin = 20.0
-
-// In a round, a candidate is forecast to take this percentage of the ten readings that settled its
-// sizes. That's its mean batch, plus a fifth for the extra calls.
-const forecast_percent = 12
 
 // The length of the clock's tick, in nanoseconds. It's safe to overstate it.
 pub type Resolution = Int where 1 <= it <= Int.max_value() / min_ticks
@@ -142,20 +140,10 @@ ReportError is Shown {
   }
 }
 
-// Candidates are calibrated one at a time, and `settled` has the sizes of those that are done.
-// `settled_ns` is the sum of the readings that settled those sizes.
-data Calibrating { settled: List<Sizes>, settled_ns: i128, current: Calibration }
+// Candidates are calibrated one at a time, and `settled` has those that are done.
+data Calibrating { settled: List<Calibrated>, current: Calibration }
 
 type Stage = calibrating(Calibrating) | measuring(Measurement) | unmeasurable(Text)
-
-// The sizes of the candidates that have been calibrated, by candidate.
-spec fn Stage.calibrated_sizes(self) -> [Sizes] {
-  match self {
-    :calibrating(state) => state.settled
-    :measuring(measured) => measured.plan.sizes
-    :unmeasurable(_) => []
-  }
-}
 
 // Whether a measured reading has been recorded, so that the caller may know who is ahead.
 spec fn Stage.has_measured(self) -> Bool {
@@ -190,7 +178,7 @@ pub type Comparison {
   claim is_target(@target_ns, @resolution_ns, @options)
   claim if @stage is :calibrating(state) {
     state.settled.size < @names.size
-      and state.settled_ns >= 0
+      and (every own in state.settled { own.sizes.long <= @options.max_calls })
       and state.current.target_ns == @target_ns
       and state.current.max_calls == @options.max_calls
   }
@@ -201,10 +189,11 @@ pub type Comparison {
       and measured.plan.resolution_ns == @resolution_ns
       and measured.plan.max_calls == @options.max_calls
   }
-  claim every sizes in @stage.calibrated_sizes() { sizes.long <= @options.max_calls }
 
   // Batches that were always the same size could stay in step with a candidate's periodic work.
-  claim every sizes in @stage.calibrated_sizes() { measurement.can_vary(sizes, @options.max_calls) }
+  claim if @stage is :measuring(measured) {
+    every sizes in measured.plan.sizes { measurement.can_vary(sizes, @options.max_calls) }
+  }
 
   // Nothing can cut the rounds short or add to them once a candidate could be seen to be ahead.
   claim every method {
@@ -217,7 +206,7 @@ pub type Comparison {
   claim @block_forecast_ns != 0
 
   // There's no forecast until every candidate is calibrated, and then it stays the same.
-  claim if @block_forecast_ns is not none { @stage.calibrated_sizes().size == @names.size }
+  claim if @block_forecast_ns is not none { @stage is :measuring(_) }
   claim every method {
     if old @stage is :measuring(_) {
       @stage is :measuring(_) and @block_forecast_ns == old @block_forecast_ns
@@ -235,7 +224,6 @@ pub fn Comparison.new(
       and result.resolution_ns == resolution_ns
       and result.stage is :calibrating(state)
       and state.settled.is_empty()
-      and state.settled_ns == 0
       and state.current.is_fresh()
   }
 
@@ -247,7 +235,7 @@ pub fn Comparison.new(
   planned_rounds = rounds_in(options.blocks, names.size) else fail :too_many_rounds
   baseline = find_baseline(names, options)
   target_ns = calibration_target(resolution_ns, options) else fail :margin_too_fine
-  stage = calibrating([], 0, target_ns, options.max_calls)
+  stage = calibrating([], target_ns, options.max_calls)
   Comparison {
     names,
     planned_rounds,
@@ -312,7 +300,7 @@ pub fn Comparison.set_blocks(edit self, blocks: BlockCount) fails BlocksError {
   if blocks == @options.blocks { return }
   if @stage is :measuring(measured) {
     if measured.has_begun() { fail :already_measuring }
-    @stage = @measuring(copy measured.plan.sizes, blocks)
+    @stage = :measuring(Measurement.new(@plan(copy measured.plan.sizes, blocks)))
   }
 
   @options.blocks = blocks
@@ -328,10 +316,11 @@ pub fn Comparison.next(self) -> Batch? {
       and round.order.get(place.position) == batch.candidate
   }
 
-  // A candidate is measured at its own calibrated sizes, plus the round's extra calls.
+  // A candidate is measured at its planned sizes, plus the round's extra calls.
   claim if result is some(batch) and batch.place is some(place) {
     schedule.block(@names.size, @options.seed, place.block).get(place.round) is some(round)
-      and @stage.calibrated_sizes().get(batch.candidate) is some(sizes)
+      and @stage is :measuring(measured)
+      and measured.plan.sizes.get(batch.candidate) is some(sizes)
       and batch.calls - measurement.added_calls(sizes, @options.max_calls, round)
         == if round.length is :short { sizes.short } else { sizes.long }
   }
@@ -389,28 +378,24 @@ pub fn Comparison.record(edit self, batch: Batch, elapsed_ns: Int) fails RecordE
     and @resolution_ns == old @resolution_ns
     and identical(@options, old @options)
 
-  // A candidate's sizes come from its own readings, and no other candidate's sizes change.
+  // A candidate is calibrated by its own readings, which change nothing that's known of another.
+  // The measured sizes and the forecast are made from the readings that settled each one, and no
+  // others.
   claim if succeeds and old @stage is :calibrating(before) {
     match calibration.with_reading(before.current, elapsed_ns) {
       (current, :unsettled) => @stage is :calibrating(after)
         and after.settled == before.settled
         and identical(after.current, current)
-      (_, :settled(sizes)) => @stage.calibrated_sizes() == before.settled + [sizes]
-        and @stage.calibrated_sizes().get(batch.candidate) == sizes
-        and if @stage is :calibrating(after) { after.current.is_fresh() }
-      (_, :unmeasurable) => @stage is :unmeasurable(name) and name == @names[batch.candidate]
-    }
-  }
-
-  // The forecast is made from the readings that settled each candidate's sizes, and no others.
-  claim if succeeds and old @stage is :calibrating(before) {
-    if calibration.with_reading(before.current, elapsed_ns) returns (current, outcome) {
-      settled_ns = before.settled_ns + if outcome is :settled(_) { current.total_ns() } else { 0 }
-      match @stage {
-        :calibrating(after) => after.settled_ns == settled_ns
-        :measuring(_) => is_forecast(@block_forecast_ns, settled_ns, @names.size)
-        :unmeasurable(_) => @block_forecast_ns is none
+      (current, :settled(_)) => {
+        settled = before.settled + [current.summary()]
+        match @stage {
+          :calibrating(after) => after.settled == settled and after.current.is_fresh()
+          :measuring(measured) => measured.plan.sizes == sharing.shared_sizes(settled)
+            and @block_forecast_ns == forecast.block_ns(settled, measured.plan)
+          :unmeasurable(_) => false
+        }
       }
+      (_, :unmeasurable) => @stage is :unmeasurable(name) and name == @names[batch.candidate]
     }
   }
 
@@ -436,14 +421,15 @@ pub fn Comparison.record(edit self, batch: Batch, elapsed_ns: Int) fails RecordE
     :calibrating(state) => match state.current.record(elapsed_ns) {
       :unsettled => {}
       :unmeasurable => @stage = :unmeasurable(@names[batch.candidate])
-      :settled(sizes) => {
-        settled = state.settled + [sizes]
-        settled_ns = state.settled_ns + state.current.total_ns()
+      :settled(_) => {
+        settled = state.settled + [state.current.summary()]
         if settled.size < @names.size {
-          @stage = calibrating(settled, settled_ns, @target_ns, @options.max_calls)
+          @stage = calibrating(settled, @target_ns, @options.max_calls)
         } else {
-          @stage = @measuring(settled, @options.blocks)
-          @block_forecast_ns = forecast_block_ns(settled_ns, @names.size)
+          plan = @plan(sharing.shared_sizes(settled), @options.blocks)
+          forecast_ns = forecast.block_ns(settled, plan)
+          @stage = :measuring(Measurement.new(plan))
+          @block_forecast_ns = forecast_ns
         }
       }
     }
@@ -452,50 +438,22 @@ pub fn Comparison.record(edit self, batch: Batch, elapsed_ns: Int) fails RecordE
   }
 }
 
-// The start of the measured rounds, once every candidate has sizes.
-fn Comparison.measuring(self, take settled: List<Sizes>, blocks: BlockCount) -> Stage {
-  plan = Plan {
-    sizes: settled,
+fn Comparison.plan(self, take sizes: List<Sizes>, blocks: BlockCount) -> Plan {
+  Plan {
+    sizes,
     blocks,
     seed: @options.seed,
     resolution_ns: @resolution_ns,
     max_calls: @options.max_calls,
   }
-
-  :measuring(Measurement.new(plan))
 }
 
 fn calibrating(
-  take settled: List<Sizes>,
-  settled_ns: i128,
+  take settled: List<Calibrated>,
   target_ns: Nanoseconds,
   max_calls: CallLimit,
 ) -> Stage {
-  :calibrating(Calibrating { settled, settled_ns, current: Calibration.new(target_ns, max_calls) })
-}
-
-// Returns none if the time is too large to count.
-fn forecast_block_ns(settled_ns: i128, candidates: schedule.CandidateCount) -> Nanoseconds? {
-  proved require settled_ns >= 0
-
-  claim is_forecast(result, settled_ns, candidates)
-
-  percent = forecast_percent * schedule.rounds_per_block(candidates)
-  Int.of(try settled_ns.mul_div(percent, 100, :ceiling))
-}
-
-// Whether it's the readings' sum times the rounds in a block times 0.12, rounded up, or none if an
-// Int can't count that.
-spec fn is_forecast(
-  forecast_ns: Nanoseconds?,
-  settled_ns: Int,
-  candidates: schedule.CandidateCount,
-) -> Bool {
-  hundredths = settled_ns * schedule.rounds_per_block(candidates) * 12
-  match forecast_ns {
-    some(ns) => 100 * (ns - 1) < hundredths <= 100 * ns
-    none => hundredths > 100 * Int.max_value()
-  }
+  :calibrating(Calibrating { settled, current: Calibration.new(target_ns, max_calls) })
 }
 
 // How many of the planned rounds have been run. It's 0 during calibration.

@@ -35,6 +35,13 @@ pub fn Sizes.calls(self, length: Length) -> Int {
   }
 }
 
+// A candidate's own sizes, and the sums of the five short and five long readings that settled them.
+pub data Calibrated { sizes: Sizes, short_ns: i128, long_ns: i128 }
+  where sizes.long == long_factor * sizes.short
+    and 0 <= short_ns < long_ns <= trials * i128(Int.max_value())
+
+pub fn Calibrated.total_ns(self) -> i128 { @short_ns + @long_ns }
+
 pub type Outcome = unsettled | settled(Sizes) | unmeasurable
 
 // A trial is a short batch and then a long one. The readings are those of the present sizes.
@@ -144,11 +151,16 @@ fn Calibration.clears_target(self) -> Bool {
     and @long_readings.all(long => @short_readings.all(short => long - short >= @target_ns))
 }
 
-// The sum of the readings. Once the sizes have settled, they're the ten that settled them.
-pub fn Calibration.total_ns(self) -> i128 {
-  claim result == @short_readings.sum() + @long_readings.sum()
+// What it found, once the sizes have settled.
+pub fn Calibration.summary(self) -> Calibrated {
+  claim result.sizes == @sizes
+  claim result.short_ns == @short_readings.sum() and result.long_ns == @long_readings.sum()
 
-  @short_readings.sum(ns => i128(ns)) + @long_readings.sum(ns => i128(ns))
+  Calibrated {
+    sizes: @sizes,
+    short_ns: @short_readings.sum(ns => i128(ns)),
+    long_ns: @long_readings.sum(ns => i128(ns)),
+  }
 }
 
 // Lets a claim describe `record`, which it can't call.

@@ -160,8 +160,8 @@ test "one regression fails a check, and another baseline gets the same batches" 
 
 test "a range near the upper limit is printed with enough digits to show its side" {
   (cost, line) = each(
-    (10_504, "1.0504 (1.0502 to 1.0506), regressed"),
-    (10_496, "1.0496 (1.0494 to 1.0498), equivalent"),
+    (10_504, "1.0504 (1.0503 to 1.0505), regressed"),
+    (10_496, "1.0496 (1.0495 to 1.0497), equivalent"),
   )
 
   (report, _) = with_costs(old_and_new, [10_000, cost], against_old)

@@ -109,11 +109,45 @@ test "the forecast agrees with each candidate's last ten readings" {
     [40, 700, 41, 9000, 150][batch.candidate] * batch.calls + rng.below(500) + stall_ns
   })
 
-  var total_ns = 0
+  first_block = run_block(edit comparison)
+  var hundredths = 0
   for candidate in 0..count {
-    own = readings.filter(((batch, _)) => batch.candidate == candidate)
-    total_ns += own.last_items(10).sum(((_, ns)) => ns)
+    last = readings.filter(((batch, _)) => batch.candidate == candidate).last_items(10)
+    own_short = last[0].0.calls
+    rise_ns = last.sum(((batch, ns)) => if batch.calls == own_short { -ns } else { ns })
+
+    // Its short and long batches are three times its measured short size apart.
+    calls =
+      first_block.filter(batch => batch.candidate == candidate).map(batch => batch.calls).sorted()
+    further_calls = calls[calls.size / 2] - calls[0] - 3 * own_short
+    hundredths += 12 * last.sum(((_, ns)) => ns)
+      + (100 * rise_ns * further_calls).ceil_div(15 * own_short)
   }
 
-  expect comparison.block_forecast_ns == (total_ns * rounds * 12).ceil_div(100)
+  expect comparison.block_forecast_ns == (hundredths * rounds).ceil_div(100)
+}
+
+fn run_block(edit comparison: Comparison) -> List<Batch> {
+  var batches = List<Batch>()
+  while comparison.next() is some(batch) and batch.place?.block == 0 {
+    comparison.record(batch, batch.calls)
+    batches.push(batch)
+  }
+
+  batches
+}
+
+// The last pair's overhead is most of every batch, and doesn't grow when the batches do.
+test "the mean block takes from 0.8 to 1.1 of the forecast" {
+  (costs, overhead_ns) = each(([100, 350], 25), ([200_000, 1000 * ms], 25), ([10, 20], 1000 * ms))
+  var comparison = Comparison.new(old_and_new, tick, Options { seed: each(0..20) }), total_ns = 0
+  _ = calibrate(edit comparison, batch => overhead_ns + costs[batch.candidate] * batch.calls)
+  measure(edit comparison, batch => {
+    elapsed_ns = overhead_ns + costs[batch.candidate] * batch.calls
+    total_ns += elapsed_ns
+    elapsed_ns
+  })
+
+  forecast_ns = comparison.block_forecast_ns else panic("both are calibrated")
+  expect 0.8 <= F64(total_ns) / 30.0 / F64(forecast_ns) <= 1.1
 }

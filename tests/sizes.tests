@@ -119,3 +119,48 @@ test "like candidates run the same batches, and get their true ratio, whatever t
     expect comparison.report().ratio(candidate, 0).includes(true_ratio)
   }
 }
+
+// Returns the short size that each candidate calibrated to, and the one that it was measured at.
+fn short_sizes(costs: [Int], fixed_ns: Int = 0) -> List<(Int, Int)> {
+  var comparison = Comparison.new(List.filled_by(costs.size, i => "{i}"), tick)
+  readings = drive(edit comparison, batch => fixed_ns + costs[batch.candidate] * batch.calls)
+  List.filled_by(costs.size, candidate => {
+    expect comparison.report().costs_ns[candidate].value == F64(costs[candidate])
+    calls = measured_calls(readings, candidate).sorted()
+    (settled(readings, candidate).short, (calls[calls.size / 2] - calls[0]) / 3)
+  })
+}
+
+test "like candidates get the largest of their sizes, and a far slower one keeps its own" {
+  expect short_sizes([100, 350]) == [(8192, 8192), (2048, 8192)]
+  expect short_sizes([200_000, 1_000_000_000]) == [(4, 4), (1, 1)]
+  expect short_sizes([350, 9000, 100]) == [(2048, 8192), (128, 128), (8192, 8192)]
+}
+
+test "candidates are alike up to a factor of exactly four, in time per call and in size" {
+  expect short_sizes([200_000, 800_000], fixed_ns: -overhead_ns) == [(4, 4), (1, 4)]
+  expect short_sizes([200_000, 800_001], fixed_ns: -overhead_ns) == [(4, 4), (1, 1)]
+
+  // Pauses drive one of two equals up to four times the other's sizes, or to eight times.
+  (paused_calls, shared) = each((16_384, 32_768), (32_768, 8192))
+  var comparison = Comparison.new(old_and_new, tick), previous = 0
+  readings = drive(edit comparison, batch => {
+    is_short = batch.calls != 4 * previous
+    previous = batch.calls
+    is_paused =
+      batch.candidate == 1 and batch.place is none and is_short and batch.calls <= paused_calls
+    100 * batch.calls + 20_000_000 * Int(is_paused)
+  })
+
+  expect settled(readings, 1).short == 2 * paused_calls
+  calls = measured_calls(readings, 0).sorted()
+  expect calls[calls.size / 2] - calls[0] == 3 * shared
+}
+
+test "a candidate only takes the sizes of those that are like it, and not of their like" {
+  expect short_sizes([100, 350, 1200]) == [(8192, 8192), (2048, 8192), (1024, 2048)]
+}
+
+test "a second's overhead on each batch doesn't count toward a call's cost" {
+  expect short_sizes([10, 20], fixed_ns: 1_000_000_000) == [(131_072, 131_072), (65_536, 131_072)]
+}
