@@ -159,3 +159,54 @@ test "a candidate whose calls are slow at random seldom gets no report" {
 
   expect refusals <= 6
 }
+
+// Each of old's calls takes `old_ns`, and new is the writer. Returns none if there's no report.
+fn against_old(old_ns: F64, take writer: Writer, options: Options) -> Report? {
+  run_against_old(old_ns, writer, options).report() catch _ { none }
+}
+
+fn run_against_old(old_ns: F64, take writer: Writer, options: Options) -> Comparison {
+  var comparison = Comparison.new(["old", "new"], tick, options)
+  while comparison.next() is some(batch) {
+    work_ns = if batch.candidate == 1 {
+      writer.time(batch.calls)
+    } else {
+      (old_ns * F64(batch.calls)).round().to_int() else panic("the simulated time is finite")
+    }
+
+    comparison.record(batch, overhead_ns + work_ns)
+  }
+
+  comparison
+}
+
+// The reports that came of the first `seeds` seeds.
+fn reports_against(old_ns: F64, writer: Writer, options: Options, seeds: Size) -> List<Report> {
+  List
+    .filled_by(seeds, seed => seed)
+    .filter_map(seed => { against_old(old_ns, writer, Options { ..options, seed }) })
+}
+
+fn winners(reports: [Report]) -> Int { reports.count(report => report.verdict() is :winner(_)) }
+
+// Its short batches have 1,024 calls, and its mean is 1,500 ns.
+const large_writer = Writer { call_ns: 1000, flush_ns: 5_632_000, period: 11_264 }
+
+test "a writer in large batches seldom gets a winner against its equal" {
+  reports = reports_against(1500.0, large_writer, Options { baseline: "old" }, 1000)
+  expect reports.size == 1000 and winners(reports) <= 120
+}
+
+test "a writer in large batches that's 7% slower seldom passes a 5% check" {
+  writer = Writer { ..large_writer, calls_made: large_writer.period - 8192 }
+  reports = reports_against(1400.0, writer, Options { baseline: "old" }, 1000)
+  expect reports.size == 1000 and reports.count(report => report.check?.outcome == :passed) <= 50
+}
+
+test "a flush of 5 ms seldom gets a winner, in short batches of 8 to 8,192 calls" {
+  (call_ns, period, min_batch_ns) =
+    each((100, 90_000, 2_000_000), (20_000, 700, 2_000_000), (1_000_000, 88, 20_000_000))
+  writer = Writer { call_ns, flush_ns: 5_000_000, period }
+  reports = reports_against(writer.mean_ns(), writer, Options { min_batch_ns }, 1000)
+  expect reports.size >= 900 and winners(reports) <= 120
+}
