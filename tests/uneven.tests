@@ -210,3 +210,24 @@ test "a flush of 5 ms seldom gets a winner, in short batches of 8 to 8,192 calls
   reports = reports_against(writer.mean_ns(), writer, Options { min_batch_ns }, 1000)
   expect reports.size >= 900 and winners(reports) <= 120
 }
+
+// The periods go from one short batch to 60, which is several blocks. A third of the writer's time
+// is in its flushes.
+test "the ranges hold for any period, once a short batch has eight calls" {
+  set_time_limit(120s)
+  (call_ns, short) = each((1000, 1024), (100_000, 8))
+  period = short / 2 * each(2..=120)
+  writer = Writer { call_ns, flush_ns: call_ns / 2 * period, period }
+  reports = reports_against(writer.mean_ns(), writer, Options {}, 200)
+  expect reports.size >= 180 and winners(reports) <= 30
+}
+
+// Calibration settles on 1,024 and 4,096 calls, so the limits leave from no room above them to
+// nearly enough.
+test "a limit that leaves little room for extra calls gets few more false winners" {
+  set_time_limit(120s)
+  (max_calls, allowed) = each((4096, 50), (5120, 36))
+  period = 512 * each(2..=40)
+  writer = Writer { call_ns: 1000, flush_ns: 500 * period, period }
+  expect winners(reports_against(1500.0, writer, Options { max_calls }, 200)) <= allowed
+}
