@@ -32,7 +32,7 @@ None.
 - A candidate's ratio to itself is exactly 1.
 - A printed pair has the costlier candidate on top, with enough digits to show that a winner's range excludes 1.
 - A comparison is refused if an Int can't count its rounds.
-- Small batches vary by no more than large ones do, which is half a short batch, rounded up. The owner accepts the false winners that this leaves for some periods of slow calls.
+- The measured rounds take at most half as long again, on average, as they would with up to half a short batch of extra calls. The owner accepts the false winners that remain for periodic slow calls in short batches of under eight calls.
 - A baseline's name has to match exactly. At the start, too few candidates, a duplicate name and too many rounds are refused first, then an unknown baseline, and then a margin that's too fine.
 - A margin that's out of range is refused even without a baseline.
 - An untimed cost that would win a pair gets no report, and so no finding. Only one that wins no pair is found undecided.

@@ -161,7 +161,7 @@ Times are in nanoseconds, and a candidate is an index into the names.
 ## How it works
 1. **Calibration,** which is also the warm-up. Each candidate gets a short batch, and a long one with four times the calls. They double until five long ones all outlast five short ones by the time above, and each short one lasts a tenth of that time. Sizes that `max_calls` won't let grow get five attempts.
 2. **Shared sizes.** Each candidate is measured at the largest sizes of any that's like it. Two are alike if they're within a factor of four, both in size and in time per call over the ten readings that settled them. So when all are alike they run the same batches, and a far slower one keeps its own.
-3. **Rounds.** A round has one batch of each of the n candidates. A block has 2n rounds, or 4n if n is odd, in shuffled order. It's a Williams design at each batch size, which balances both positions and who follows whom in a round. Each batch gets a random number of extra calls, up to half a short batch's, so that periodic work such as a flush on every tenth call can't fall in step with the blocks. Near `max_calls`, calls are taken away instead.
+3. **Rounds.** A round has one batch of each of the n candidates. A block has 2n rounds, or 4n if n is odd, in shuffled order. It's a Williams design at each batch size, which balances both positions and who follows whom in a round. Each batch gets a random number of extra calls, up to three short batches' less two, so that periodic work such as a flush seldom stays in step with the blocks. Near `max_calls`, calls are taken away instead, as long as a short batch should still last 10 ticks.
 4. **Fit.** A candidate's cost in a block is the slope of time against calls, which leaves out fixed overhead.
 5. **Ranges.** Each block is one sample. Costs get Student's t intervals, and ratios get Fieller's, paired by block. Both are corrected for how many there are (Bonferroni), and widened by a tick for each reading.
 6. **The clock again,** since a candidate's work can vanish after calibration. There's no report if one of its long batches took under 10 ticks, or if all its batches in some block were less than 10 ticks apart. Nor is there one if it would beat another candidate, though on average its long batches didn't outlast its short ones by 10 ticks, or though its cost may be only noise. That's when its range reaches 0, and in a quarter or more of the blocks its fastest long batch didn't outlast its fastest short one by 10 ticks. Every planned round is still run first. The error is `:disturbed` for a candidate whose mean is too small, though its work showed in over three quarters of the blocks, and otherwise `:unmeasurable`. An unmeasurable candidate is named before a disturbed one.
@@ -169,6 +169,12 @@ Times are in nanoseconds, and a candidate is an index into the names.
 The ranges assume that blocks are roughly independent and normal, and they describe this run. They can't see a bias that lasts throughout it, such as code layout. Your own loop counts as part of a call. If a result is inconclusive, run one longer comparison, since repeating until there's a winner will find false ones.
 
 **A call may have no one cost.** If it depends on how far into its batch the call comes, as when a collection fills or a cache warms, the reported cost holds only for the size that was measured, and a ratio between different sizes can mislead. Sizes can still differ between candidates that aren't alike, or between two when a third is like only one of them. `batch.calls` shows whether they do.
+
+**Periodic slow calls.** With the default options and eight or more calls in a short batch, a simulated writer that flushes got a false winner against its equal in 4.5 runs of 100 over all the periods tried, and in 8 at the worst. These limits remain:
+- With fewer calls in a short batch, the worst period gave about 11 in 100.
+- A `max_calls` under seven short batches leaves less room for extra calls, and the worst period gave about 20 in 100.
+- A slow call that's rarer than the whole run may not be seen at all. Raise `blocks` or `min_batch_ns` until a run holds several.
+- Flushes can happen to make all of a block's batches read alike, which gets `:unmeasurable` (step 6). At the worst period, with exact readings, that was 2 runs in 100, or 10 with two calls in a short batch.
 
 ## What's proved
 The proofs stop at the formulas. They say what goes into the fit and the ranges, and not that the numbers that come out are right. So a rule below about a winner or a check says that it follows from the reported range, and not that the range holds the true ratio. REVIEWS.md has cases where it often doesn't. The proofs also cover only calls that return, so they don't rule out a panic.
@@ -210,7 +216,7 @@ The proofs stop at the formulas. They say what goes into the fit and the ranges,
 
 ## What's only tested
 - The arithmetic of the fit, of Student's t and of the intervals. Tests use reference values, and a plain model that works out whole reports from the raw readings, for 2 to 6 candidates and 2 to 30 blocks.
-- That the ranges hold as often as they say, on simulated machines with jitter, warm-up, drift, stalls, a coarse clock and cold caches, and for candidates with periodic slow calls. They hold less often for some periods when a short batch has only a few calls: calls of 1 ms with a flush on every 11th get a false winner in up to one comparison in four. Raising `min_batch_ns` lessens that: at 20 ms, that writer got up to 12 false winners in 100.
+- That the ranges hold as often as they say, on simulated machines with jitter, warm-up, drift, stalls, a coarse clock and cold caches, and for candidates with periodic slow calls. "Periodic slow calls" above has the limits.
 - That a candidate just over the margin seldom passes, and one just under it seldom fails, on those simulated machines. A check is only as sound as its ranges.
 - That whole comparisons with different baselines get the same batches, ranges, winners and refusals.
 - That vanished work seldom wins behind a noisy overhead, and that a candidate with random slow calls is seldom refused.

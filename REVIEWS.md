@@ -4,20 +4,6 @@
 Two bugs, both with candidates that make a slow call now and then. Unless a case says otherwise, the tick is 100 ns, each batch has 25 ns of overhead, the options are the defaults, and the readings are exact. Rates are over seeds counted from 0.
 
 ### Bugs
-**1. A periodic flush gets false winners and wrong checks in large batches too.** The candidates are new and old, in that order, and the baseline is old. new's calls take 1,000 ns, and every 11,264th one flushes for 5,632,000 ns more, so its mean is 1,500 ns. Its short batches have 1,024 calls or more.
-
-| old | new's first flush | Right answer | Seed 0 | Of 1,000 seeds |
-|-|-|-|-|-|
-| 1,500 ns | call 11,264 | No winner, and the check doesn't fail | "1.156 (1.016 to 1.295), old is faster" | 498 name a winner, and 357 fail the check |
-| 1,400 ns | call 8,192 | The check doesn't pass, since new is 7% slower | "Fastest: new", "0.736 (0.500 to 0.972), acceptable", passed | 351 pass the check |
-
-At 95%, about 50 ranges in 1,000 should miss, and 25 on one side. README.md says that periodic work "can't fall in step with the blocks", and only excepts a short batch with "a few calls". The false winners that the owner accepted were put to them as a limit of small batches, at up to one in four.
-
-It's much the same with 2% jitter. On the real clock, with loops of equal mean work, 15 of 30 seeds named a winner. With a 5 ms flush, against an equal rival, these also got false winners:
-- Calls of 100 ns, and a flush on every 90,000th: 384 in 1,000.
-- Calls of 20 us, and a flush on every 700th: 407 in 1,000.
-- Calls of 1 ms, and a flush on every 88th: 3 in 1,000, but 375 with `min_batch_ns` at 20 ms, which is README.md's remedy.
-
 **2. "Run the comparison again" can be the answer on every run.** The candidates are new and old. new's calls take 1,000 ns, and every 200,000th one flushes for 200 ms more, so its mean is 2,000 ns. old takes 10,000 ns. The machine never pauses.
 
 `report()` fails with `:disturbed("new")`, and says to run the comparison again. README.md says that "you only need to" do that, so a second run should get a report, or the error should say what will help. But the same program was refused in 100 of 100 runs with 2% jitter, and in 6 of 6 on the real clock. Of 200 seeds, 136 get a report, though neither the error nor README.md suggests another seed.

@@ -188,11 +188,12 @@ pub type Comparison {
       and measured.plan.seed == @options.seed
       and measured.plan.resolution_ns == @resolution_ns
       and measured.plan.max_calls == @options.max_calls
+      and measured.plan.target_ticks == @target_ns / @resolution_ns
   }
 
   // Batches that were always the same size could stay in step with a candidate's periodic work.
   claim if @stage is :measuring(measured) {
-    every sizes in measured.plan.sizes { measurement.can_vary(sizes, @options.max_calls) }
+    every sizes in measured.plan.sizes { measured.plan.can_vary(sizes) }
   }
 
   // Nothing can cut the rounds short or add to them once a candidate could be seen to be ahead.
@@ -321,7 +322,7 @@ pub fn Comparison.next(self) -> Batch? {
     schedule.block(@names.size, @options.seed, place.block).get(place.round) is some(round)
       and @stage is :measuring(measured)
       and measured.plan.sizes.get(batch.candidate) is some(sizes)
-      and batch.calls - measurement.added_calls(sizes, @options.max_calls, round)
+      and batch.calls - measured.plan.added_calls(sizes, round)
         == if round.length is :short { sizes.short } else { sizes.long }
   }
 
@@ -445,6 +446,7 @@ fn Comparison.plan(self, take sizes: List<Sizes>, blocks: BlockCount) -> Plan {
     seed: @options.seed,
     resolution_ns: @resolution_ns,
     max_calls: @options.max_calls,
+    target_ticks: @target_ns / @resolution_ns,
   }
 }
 

@@ -35,13 +35,13 @@ test "the default options are those in the README" {
 }
 
 // The first sizes are 1 and 4 calls, so they're far enough apart once 3 calls take the target. A
-// measured batch gets up to half a short batch of extra calls.
+// measured batch gets up to three short batches of extra calls, less two calls.
 test "by default, a long batch outlasts a short one by 2 ms and by 100 ticks" {
   (tick, cost, expected_calls) = each(
     (1, 666_667, [1, 2, 4, 5]),
-    (1, 666_666, [2, 3, 8, 9]),
+    (1, 666_666, [2, 3, 4, 5, 6, 8, 9, 10, 11, 12]),
     (30_000, 1_000_000, [1, 2, 4, 5]),
-    (30_000, 999_999, [2, 3, 8, 9]),
+    (30_000, 999_999, [2, 3, 4, 5, 6, 8, 9, 10, 11, 12]),
   )
 
   var comparison = Comparison.new(["a", "b"], tick)
@@ -139,10 +139,28 @@ test "a slow first call doesn't end a comparison that's limited to five calls a 
 
 test "extra calls stop at the limit" {
   max_calls = each(400, 401, 402)
-  var comparison = Comparison.new(["a", "b"], 1, Options { ..brief, blocks: 30, max_calls })
+  var comparison = Comparison.new(["a", "b"], 1, Options { ..brief, blocks: 500, max_calls })
   batches = comparison.drive(batch => 10 * batch.calls)
   expect batches.map(batch => batch.calls).max() == max_calls
   expect comparison.report().costs_ns.map(cost => cost.value) == [10.0, 10.0]
+}
+
+test "calls that are taken away at the limit leave a short batch ten ticks" {
+  tick = each(1, 10, 30)
+  var comparison =
+    Comparison.new(["a", "b"], tick, Options { ..brief, blocks: 500, max_calls: 400 })
+  measured = comparison.drive(batch => 10 * batch.calls).filter(batch => batch.place is not none)
+  expect measured.all(batch => 10 * batch.calls >= 10 * tick)
+}
+
+// Half a short batch of extra calls was the rule once, and the owner allows half as long again.
+test "the measured rounds take at most 1.5 times what half a short batch of extra calls would" {
+  short = each(1, 2, 4, 8, 1024)
+  options = Options { blocks: 300, min_batch_ns: 3000 * short }
+  var comparison = Comparison.new(["a", "b"], 1, options)
+  measured = comparison.drive(batch => 1000 * batch.calls).filter(batch => batch.place is not none)
+  mean_calls = F64(measured.sum(batch => batch.calls)) / F64(measured.size)
+  expect mean_calls <= 1.5 * F64(5 * short + short.ceil_div(2)) / 2.0
 }
 
 test "under any limit that's allowed, a candidate's short and long batches both vary in size" {

@@ -26,7 +26,7 @@ pub type Nanoseconds = Int where it >= 0
 pub type CallLimit = Int where it >= long_factor + 1
 
 // The calls in a candidate's short and long batches.
-pub data Sizes { short: Int, long: Int } where 1 <= short < long
+pub data Sizes { short: Int, long: Int } where short >= 1 and long == long_factor * short
 
 pub fn Sizes.calls(self, length: Length) -> Int {
   match length {
@@ -37,8 +37,7 @@ pub fn Sizes.calls(self, length: Length) -> Int {
 
 // A candidate's own sizes, and the sums of the five short and five long readings that settled them.
 pub data Calibrated { sizes: Sizes, short_ns: i128, long_ns: i128 }
-  where sizes.long == long_factor * sizes.short
-    and 0 <= short_ns < long_ns <= trials * i128(Int.max_value())
+  where 0 <= short_ns < long_ns <= trials * i128(Int.max_value())
 
 pub fn Calibrated.total_ns(self) -> i128 { @short_ns + @long_ns }
 
@@ -53,7 +52,7 @@ pub type Calibration {
   long_readings: List<Nanoseconds> = [],
   retries: Int = 0,
 }
-  claim @sizes.long == long_factor * @sizes.short and @sizes.long <= @max_calls
+  claim @sizes.long <= @max_calls
   claim 0 <= @short_readings.size - @long_readings.size <= 1
 
 // Long batches will have to take `target_ns` more than short ones.

@@ -9,7 +9,7 @@ pub fn block_ns(all: [Calibrated], plan: Plan) -> Nanoseconds? {
   proved require all.size == plan.sizes.size
 
   spec hundredths = schedule.rounds_per_block(all.size)
-    * range_list(0, all.size).sum(i => due_hundredths(all[i], 6 * plan.sizes[i].short))
+    * range_list(0, all.size).sum(i => due_hundredths(all[i], plan.mean_pair_calls(plan.sizes[i])))
 
   // It's rounded up, and is none only if an Int can't count it.
   claim match result {
@@ -17,7 +17,8 @@ pub fn block_ns(all: [Calibrated], plan: Plan) -> Nanoseconds? {
     none => hundredths > 100 * Int.max_value()
   }
 
-  shares = List.filled_by(all.size, i => round_hundredths(all[i], 6 * i128(plan.sizes[i].short)))
+  shares =
+    List.filled_by(all.size, i => round_hundredths(all[i], plan.mean_pair_calls(plan.sizes[i])))
   Int.of(try shares.sum().mul_div(schedule.rounds_per_block(all.size), 100, :ceiling))
 }
 

@@ -15,27 +15,59 @@ pub data Plan {
   seed: Int,
   resolution_ns: Nanoseconds,
   max_calls: CallLimit,
-} where sizes.size >= 2 and sizes.all(own => own.long <= max_calls)
 
-// How many calls a round adds to a candidate's calibrated size. It varies by half a short batch.
-// With more, a short batch could hold as many periodic slow calls as a long one, and a block that
-// reads alike gets no report. Near the limit, every round's is lowered by the same amount.
-pub fn added_calls(sizes: Sizes, max_calls: CallLimit, round: Round) -> Int {
-  proved require sizes.long <= max_calls
+  // By how many ticks calibration made a long batch outlast a short one.
+  target_ticks: Int,
+} where sizes.size >= 2 and sizes.all(own => own.long <= max_calls) and target_ticks >= 100
 
-  claim 1 <= sizes.short + result and sizes.long + result <= max_calls
-  claim result.abs() <= sizes.short.ceil_div(2)
+// The fewest and the most calls that a round adds to a size. A negative number takes calls away.
+pub data Extras { fewest: Int, most: Int }
 
-  room = max_calls - sizes.long
-  most = min(sizes.short.ceil_div(2), room + (sizes.short - 1))
-  round.extra_calls(most) - max(most - room, 0)
+// A batch varies by nearly three short ones, since with much less, a flush that comes about once a
+// block stays in step with the blocks. A short batch still has fewer calls than any long one.
+//
+// Near the limit the range is lowered. It's narrowed only as far as it takes to leave a short batch
+// long enough for the clock.
+pub fn Plan.extras(self, sizes: Sizes) -> Extras {
+  proved require sizes.long <= @max_calls
+
+  claim 1 <= sizes.short + result.fewest and sizes.long + result.most <= @max_calls
+  claim result.fewest <= 0 <= result.most
+  claim sizes.short + result.most < sizes.long + result.fewest
+  claim if 7 * sizes.short <= @max_calls {
+    result.fewest == 0 and result.most == 3 * sizes.short - 2
+  }
+
+  // If its calls all cost the same, a whole short batch takes at least a third of the target.
+  briefest = sizes.short.ceil_div(@target_ticks / (3 * readings.min_measured_ticks))
+  width = 3 * sizes.short - 2
+  most = min(width, @max_calls - sizes.long)
+  Extras { fewest: max(most - width, briefest - sizes.short), most }
+}
+
+// How many calls a round adds to a size.
+pub fn Plan.added_calls(self, sizes: Sizes, round: Round) -> Int {
+  proved require sizes.long <= @max_calls
+
+  claim @extras(sizes).fewest <= result <= @extras(sizes).most
+
+  extras = @extras(sizes)
+  extras.fewest + round.extra_calls(extras.most - extras.fewest)
+}
+
+// The calls in a short and a long batch together, on average.
+pub fn Plan.mean_pair_calls(self, sizes: Sizes) -> i128 {
+  proved require sizes.long <= @max_calls
+
+  extras = @extras(sizes)
+  i128(sizes.short + extras.fewest) + (sizes.long + extras.most)
 }
 
 // Whether a round's draw makes a difference to the calls in its batches.
-pub spec fn can_vary(sizes: Sizes, max_calls: CallLimit) -> Bool {
-  sizes.long <= max_calls and every length: Length {
-    added_calls(sizes, max_calls, Round { length, order: [], draw: 0 })
-      != added_calls(sizes, max_calls, Round { length, order: [], draw: 1 })
+pub spec fn Plan.can_vary(self, sizes: Sizes) -> Bool {
+  sizes.long <= @max_calls and every length: Length {
+    @added_calls(sizes, Round { length, order: [], draw: 0 })
+      != @added_calls(sizes, Round { length, order: [], draw: 1 })
   }
 }
 
@@ -123,7 +155,7 @@ pub fn Measurement.next(self) -> Turn? {
   round = @rounds[@place.round]
   candidate = round.order[@place.position]
   sizes = @plan.sizes[candidate]
-  Turn { candidate, calls: sizes.calls(round.length) + added_calls(sizes, @plan.max_calls, round) }
+  Turn { candidate, calls: sizes.calls(round.length) + @plan.added_calls(sizes, round) }
 }
 
 // Takes the reading for the turn that `next` returns.
@@ -234,7 +266,7 @@ pub spec fn Plan.asks_for(self, turn: Turn, place: Place) -> Bool {
   schedule.block(@sizes.size, @seed, place.block).get(place.round) is some(round)
     and round.order.get(place.position) == turn.candidate
     and @sizes.get(turn.candidate) is some(sizes)
-    and turn.calls == sizes.calls(round.length) + added_calls(sizes, @max_calls, round)
+    and turn.calls == sizes.calls(round.length) + @added_calls(sizes, round)
 }
 
 // Whether `after` is the very next place, so that none was skipped or repeated.

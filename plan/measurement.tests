@@ -5,6 +5,7 @@ fn plan_for(candidates: Size, seed: Int) -> Plan {
     seed,
     resolution_ns: 1,
     max_calls: 1000,
+    target_ticks: 100,
   }
 }
 

@@ -3,13 +3,14 @@ import ../plan/calibration { Sizes }
 // Each row has one block's cost for each candidate.
 fn report_of(blocks: [List<Int>], confidence: Confidence = 0.95) -> Report {
   names = List.filled_by(blocks[0].size, i => "c{i}")
-  sizes = List.filled(names.size, Sizes { short: 1000, long: 3000 })
+  sizes = List.filled(names.size, Sizes { short: 667, long: 2668 })
   var measured = Measurement.new(measurement.Plan {
     sizes,
     blocks: blocks.size,
     seed: 0,
     resolution_ns: 1,
     max_calls: 4000,
+    target_ticks: 100,
   })
 
   while measured.next() is some(turn) {

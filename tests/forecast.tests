@@ -46,7 +46,7 @@ test "the forecast leaves out the readings of smaller sizes" {
   var comparison = Comparison.new(old_and_new, tick)
   readings = calibrate(edit comparison, batch => 25 + 100 * batch.calls)
   expect readings.size == 72 and readings[71].0.calls == 32_768
-  expect comparison.block_forecast_ns == 19_661_040
+  expect comparison.block_forecast_ns == 26_213_840
 }
 
 test "the forecast is rounded up, and stays the same though the calls slow down" {
@@ -98,49 +98,46 @@ test "the forecast stays though a candidate proves unmeasurable in the rounds" {
 }
 
 // Stalls spoil some attempts partway, and the small limit makes a candidate try its sizes again.
-test "the forecast agrees with each candidate's last ten readings" {
+test "the forecast agrees with each candidate's last ten readings, and its measured batches" {
+  set_time_limit(120s)
   (count, rounds) = each((2, 4), (3, 12), (4, 8), (5, 20))
   max_calls = each(1200, 1 << 40)
   var rng = random.new(each(0..10))
-  options = Options { min_batch_ns: 30_000, max_calls }
+  options = Options { blocks: 16_000 / rounds, min_batch_ns: 30_000, max_calls }
   var comparison = Comparison.new(List.filled_by(count, i => "{i}"), tick, options)
   readings = calibrate(edit comparison, batch => {
     stall_ns = if rng.below(25) == 0 { 100_000 } else { 0 }
     [40, 700, 41, 9000, 150][batch.candidate] * batch.calls + rng.below(500) + stall_ns
   })
 
-  first_block = run_block(edit comparison)
+  var measured = List<Batch>()
+  measure(edit comparison, batch => {
+    measured.push(batch)
+    batch.calls
+  })
+
   var hundredths = 0
   for candidate in 0..count {
     last = readings.filter(((batch, _)) => batch.candidate == candidate).last_items(10)
     own_short = last[0].0.calls
     rise_ns = last.sum(((batch, ns)) => if batch.calls == own_short { -ns } else { ns })
 
-    // Its short and long batches are three times its measured short size apart.
+    // Over so many blocks, its batches reach both ends of their range.
     calls =
-      first_block.filter(batch => batch.candidate == candidate).map(batch => batch.calls).sorted()
-    further_calls = calls[calls.size / 2] - calls[0] - 3 * own_short
+      measured.filter(batch => batch.candidate == candidate).map(batch => batch.calls).sorted()
+    further_half_calls = calls[0] + calls[calls.size - 1] - 6 * own_short
     hundredths += 12 * last.sum(((_, ns)) => ns)
-      + (100 * rise_ns * further_calls).ceil_div(15 * own_short)
+      - (-50 * rise_ns * further_half_calls).floor_div(15 * own_short)
   }
 
   expect comparison.block_forecast_ns == (hundredths * rounds).ceil_div(100)
 }
 
-fn run_block(edit comparison: Comparison) -> List<Batch> {
-  var batches = List<Batch>()
-  while comparison.next() is some(batch) and batch.place?.block == 0 {
-    comparison.record(batch, batch.calls)
-    batches.push(batch)
-  }
-
-  batches
-}
-
 // The last pair's overhead is most of every batch, and doesn't grow when the batches do.
 test "the mean block takes from 0.8 to 1.1 of the forecast" {
   (costs, overhead_ns) = each(([100, 350], 25), ([200_000, 1000 * ms], 25), ([10, 20], 1000 * ms))
-  var comparison = Comparison.new(old_and_new, tick, Options { seed: each(0..20) }), total_ns = 0
+  options = Options { seed: each(0..20), max_calls: each(1 << 40, 1 << 19) }
+  var comparison = Comparison.new(old_and_new, tick, options), total_ns = 0
   _ = calibrate(edit comparison, batch => overhead_ns + costs[batch.candidate] * batch.calls)
   measure(edit comparison, batch => {
     elapsed_ns = overhead_ns + costs[batch.candidate] * batch.calls

@@ -53,7 +53,7 @@ test "a writer that's only slow on every fifth call isn't called too fast to tim
   expect report.costs_ns[0].includes(1_000_010.0)
 }
 
-// A batch of 30 calls could hold two flushes, as one of 78 does.
+// A batch of 30 calls could hold two flushes, as one of 78 does, but a whole block seldom does.
 test "extra calls don't make a writer's short and long batches read alike" {
   writer = Writer { call_ns: 10, flush_ns: 5_000_000, period: 27, calls_made: 518 }
   expect against_its_equals(writer, 2, Options { seed: 14 }).costs_ns[0].includes(writer.mean_ns())
@@ -133,9 +133,10 @@ test "a writer that a small limit can't time is told to raise it, which gets it 
 
 // Calibration can be lucky five times running, so a few are still refused.
 test "a candidate whose calls are slow at random seldom gets no report" {
+  set_time_limit(120s)
   one_in = each(2, 3, 5, 10, 100)
   fixed_ns = each(overhead_ns, 50_000)
-  refusals = List.filled_by(200, seed => seed).count(seed => {
+  refusals = List.filled_by(1000, seed => seed).count(seed => {
     var comparison = Comparison.new(["cached", "steady"], tick, Options { seed })
     var rng = random.new(-1 - seed)
     while comparison.next() is some(batch) {
@@ -157,7 +158,7 @@ test "a candidate whose calls are slow at random seldom gets no report" {
     false
   })
 
-  expect refusals <= 6
+  expect refusals <= 30
 }
 
 // Each of old's calls takes `old_ns`, and new is the writer. Returns none if there's no report.
@@ -224,10 +225,10 @@ test "the ranges hold for any period, once a short batch has eight calls" {
 
 // Calibration settles on 1,024 and 4,096 calls, so the limits leave from no room above them to
 // nearly enough.
-test "a limit that leaves little room for extra calls gets few more false winners" {
+test "a limit that leaves little room for extra calls gets false winners in at most one seed in four" {
   set_time_limit(120s)
-  (max_calls, allowed) = each((4096, 50), (5120, 36))
+  max_calls = each(4096, 5120, 6144)
   period = 512 * each(2..=40)
   writer = Writer { call_ns: 1000, flush_ns: 500 * period, period }
-  expect winners(reports_against(1500.0, writer, Options { max_calls }, 200)) <= allowed
+  expect winners(reports_against(1500.0, writer, Options { max_calls }, 200)) <= 50
 }
