@@ -2,6 +2,7 @@
 // batches grow.
 
 import fairbench { Batch, Comparison, Options }
+import random
 
 const tick = 100
 const overhead_ns = 25
@@ -41,4 +42,60 @@ test "pushing onto an array ends in a report or in :unmeasurable, without huge b
   }
 
   expect not is_unmeasurable(comparison) or room != 16
+}
+
+type Room = Int where 1 <= it <= 10_000
+type Cost = Int where 1 <= it <= 1000
+type Growth = Int where 125 <= it <= 800
+type Target = Int where 200_000 <= it <= 20_000_000
+
+// The overhead and one push stay under a tenth of the target.
+test "however an array grows, no batch's pushes take 500 times the target" (
+  room: Room,
+  push_ns: Cost,
+  copy_ns: Cost,
+  drawn_growth: Growth,
+  min_batch_ns: Target,
+  paused_batch: u8,
+) {
+  fixed_ns = each(overhead_ns, 10_000)
+  array = Array { room, push_ns, copy_ns, growth_percent: each(200, drawn_growth) }
+  var comparison = Comparison.new(old_and_new, tick, Options { blocks: 2, min_batch_ns })
+  var arrays = [array; 2]
+  while comparison.next() is some(batch) {
+    expect batch.calls * push_ns < 500 * min_batch_ns
+    pause_ns = if batch.number == paused_batch { 1_000_000_000 } else { 0 }
+    comparison.record(batch, fixed_ns + pause_ns + arrays[batch.candidate].time(batch.calls))
+  }
+}
+
+// Whether there's a report. `time` gives a batch's nanoseconds.
+fn gets_report(seed: Int, time: fn(Batch) -> F64) -> Bool {
+  var comparison = Comparison.new(old_and_new, tick, Options { seed })
+  while comparison.next() is some(batch) {
+    comparison.record(
+      batch,
+      time(batch).round().to_int() else panic("the simulated time is finite"),
+    )
+  }
+
+  _ = comparison.report() catch _ { return false }
+  true
+}
+
+test "slow calls and a large overhead get their reports, though every reading is noisy" {
+  (fixed_ns, call_ns) = each((25.0, 1e9), (1e9, 10.0))
+  reports = List.filled_by(200, seed => seed).count(seed => {
+    var rng = random.new(-1 - seed)
+    gets_report(seed, batch => {
+      (fixed_ns + call_ns * F64((batch.candidate + 1) * batch.calls)) * (0.3 * rng.normal()).exp()
+    })
+  })
+
+  expect reports >= 195
+}
+
+test "an overhead that varies by five times the target doesn't cost the report" {
+  var rng = random.new(each(0..200))
+  expect gets_report(0, batch => 50_000.0 + 1e7 * rng.float() + 100.0 * F64(batch.calls))
 }
