@@ -25,7 +25,7 @@ None.
 ## Other rules
 - The cost per call is the mean, and no reading is dropped as an outlier, since a rare slow call may be the candidate's own work. So a busy machine widens the ranges.
 - The time per call that decides whether candidates are alike includes the batches' overhead, and a factor of exactly four is alike.
-- A candidate whose batches never outgrow the clock ends the comparison at once, with an error that names it.
+- A candidate whose batches never outgrow the clock, or that has its sixth overrun, ends the comparison at once, with an error that names it. A trial at the largest sizes that `max_calls` allows is never an overrun, so those keep their five attempts.
 - No candidate is calibrated again. One that speeds up more than tenfold after calibration may fall under 10 ticks, and be refused.
 - A cost that noise makes negative is reported as 0, unless that candidate would win a pair, and then the report is refused. If both costs of a pair are 0, their ratio is 1, with a range from 0 to infinity.
 - If several candidates are unmeasurable, the error names the first that had a brief batch or block, or else the first of them. If several are disturbed, it names the first.

@@ -139,7 +139,7 @@ Times are in nanoseconds, and a candidate is an index into the names.
 | `comparison.planned_rounds`, `completed_rounds()` | Show progress. |
 | `comparison.block_forecast_ns` | How long one block should take. It's none until every candidate is calibrated, or if an Int can't count it. Once there is one, it stays the same. |
 | `comparison.set_blocks(blocks)` | Changes the number of blocks, to at least 2. It fails with `:too_many_rounds` if an Int can't count the rounds, or else `:already_measuring` for a different number once a measured batch has been recorded. If it fails, nothing has changed. |
-| `comparison.report()` | Fails with `:unfinished` before the last round, or `:unmeasurable(name)` if a candidate's batches never grew long enough, or its measured work couldn't be timed (step 6). It fails with `:disturbed(name)` if a pause or other noise swamped a winner's cost, and then you only need to run the comparison again. |
+| `comparison.report()` | Fails with `:unfinished` before the last round, or `:unmeasurable(name)` if a candidate's batch sizes never settled (step 1), or its measured work couldn't be timed (step 6). It fails with `:disturbed(name)` if a pause or other noise swamped a winner's cost, and then you only need to run the comparison again. |
 | `report.costs_ns[a]`, `report.ratio(a, b)` | An `Estimate { value, low, high }` of a's cost, or of a's divided by b's. A ratio's `high` is infinite if b's cost can't be told from zero. |
 | `report.verdict_between(a, b)` | `:winner(candidate)` or `:inconclusive`, which doesn't mean equal. |
 | `report.verdict()` | The same, for a candidate that beats all the others. |
@@ -159,7 +159,7 @@ Times are in nanoseconds, and a candidate is an index into the names.
 | `margin` | 0.05 | By what fraction a candidate may be slower than the baseline, from 0.001 to 1. It has no effect without a baseline. |
 
 ## How it works
-1. **Calibration,** which is also the warm-up. Each candidate gets a short batch, and a long one with four times the calls. They double until five long ones all outlast five short ones by the time above, and each short one lasts a tenth of that time. Sizes that `max_calls` won't let grow get five attempts.
+1. **Calibration,** which is also the warm-up. Each candidate gets a short batch, and a long one with four times the calls. They double until five long ones all outlast five short ones by the time above, and each short one lasts a tenth of that time. Sizes that `max_calls` won't let grow get five attempts. Doubling can't outgrow slow calls that grow with the batches, such as a growing array's copy, so a candidate is `:unmeasurable` at its sixth *overrun*. That's a failed trial in which both batches took the time above and ten times its fastest reading, a bar that each overrun doubles. Give such an array its room beforehand.
 2. **Shared sizes.** Each candidate is measured at the largest sizes of any that's like it. Two are alike if they're within a factor of four, both in size and in time per call over the ten readings that settled them. So when all are alike they run the same batches, and a far slower one keeps its own.
 3. **Rounds.** A round has one batch of each of the n candidates. A block has 2n rounds, or 4n if n is odd, in shuffled order. It's a Williams design at each batch size, which balances both positions and who follows whom in a round. Each batch gets a random number of extra calls, up to three short batches' less two, so that periodic work such as a flush seldom stays in step with the blocks. Near `max_calls`, calls are taken away instead, as long as a short batch should still last 10 ticks.
 4. **Fit.** A candidate's cost in a block is the slope of time against calls, which leaves out fixed overhead.

@@ -25,14 +25,7 @@ These fall within limits that README.md or NOTES.md names, but could hurt a user
 - 1,000,000 blocks, and 301 candidates, each in under a second.
 
 ## 2027-01-08, at 75bc188
-Two more bugs, with candidates whose calls don't all cost the same. The two above are still open. The candidates are old and new, the baseline is old, the tick is 100 ns, and the other options are the defaults. Simulated readings are exact, with 25 ns of overhead on each batch.
-
-### Bugs
-**2. Calibration runs away when a candidate pushes onto a list.** Each candidate keeps one array for the whole comparison, and a call pushes one Int. The array starts with room for 10, and when it's full, it's copied to one of twice the size.
-
-It should finish in seconds, as it does with room for 16 at the start, which takes 3.5 s on the real clock and has long batches of about 2 million calls at most. With room for 10, the batches kept doubling in all of 12 runs. I stopped each when it asked for 134,217,728 calls, still calibrating old. By then a short batch took 1.1 s against a target of 2 ms, the process had used 2.6 GB, and both were doubling with each trial. So the caller would run out of memory, with no error and no forecast.
-
-Simulated, with no baseline, a push of 2 ns and a copy of 2 ns an item, the batches reach 2^40 calls. The comparison takes 12 days, against 1.8 s with room for 16, and ends with "1.000 (0.000 to infinity)". Of the starting sizes from 1 to 100, 35 get batches of over 2^30 calls, including 5, 10, 20, 50 and 100. Stet's own `List` and `Map` didn't run away.
+The candidates are old and new, the baseline is old, and the other options are the defaults.
 
 ### For the owner to decide
 - **Suggested blocks that can't help.** The tick is 1 ms, and readings have no overhead and are rounded down to a tick. Both candidates take 1,100 ns a call in calibration, and an eighth of that afterward, which NOTES.md allows. new reads "1.000 (0.929 to 1.077), undecided", and 277 blocks are suggested. That run gives the same range and suggests 2,552, which gives the same range and suggests 23,498. The suggestion follows the ticket's formula, but README.md says that calibration keeps the ticks from outweighing the margin.

@@ -4,6 +4,10 @@
 // It judges the difference between the two, and not a batch's own time, since a large fixed
 // overhead would make even a single call look long enough. A short batch has to last a while
 // too, or the difference may come from rare slow calls that only happened to be in the long ones.
+//
+// Doubling can't outgrow slow calls that grow with the batches, such as an array's copy. So it
+// stops if trials keep failing in batches that are already long enough, and are still getting
+// longer.
 
 import ./schedule { Length }
 
@@ -19,6 +23,13 @@ const attempts_at_limit = 5
 
 // A short batch has to last the target divided by this. With calls of one cost, it lasts a third.
 const short_divisor = 10
+
+// A failed trial is an overrun if both its batches took the target, and this many times the fastest
+// reading, so that an overhead alone isn't one. Each overrun doubles the time that the next needs.
+const overrun_factor = 10
+
+// This many overruns end the comparison. Fewer would often refuse a candidate with rare long calls.
+const max_overruns = 6
 
 pub type Nanoseconds = Int where it >= 0
 
@@ -43,7 +54,8 @@ pub fn Calibrated.total_ns(self) -> i128 { @short_ns + @long_ns }
 
 pub type Outcome = unsettled | settled(Sizes) | unmeasurable
 
-// A trial is a short batch and then a long one. The readings are those of the present sizes.
+// A trial is a short batch and then a long one. The lists of readings are those of the present
+// sizes.
 pub type Calibration {
   pub readonly target_ns: Nanoseconds,
   pub readonly max_calls: CallLimit,
@@ -51,7 +63,10 @@ pub type Calibration {
   short_readings: List<Nanoseconds> = [],
   long_readings: List<Nanoseconds> = [],
   retries: Int = 0,
+  fastest_ns: Nanoseconds = Int.max_value(),
+  overruns: Int = 0,
 }
+  claim 0 <= @overruns < max_overruns
   claim @sizes.long <= @max_calls
   claim 0 <= @short_readings.size - @long_readings.size <= 1
 
@@ -97,7 +112,7 @@ pub fn Calibration.record(edit self, elapsed_ns: Nanoseconds) -> Outcome {
 
   // They're accepted as soon as that's so, and are only given up when a trial falls short. A
   // candidate is only given up on once that has happened five times at the largest sizes that the
-  // limit allows.
+  // limit allows, or at its sixth overrun.
   spec ends_trial = old @short_readings.size > old @long_readings.size
   spec passes = every long in old @long_readings + [elapsed_ns] {
     every short in old @short_readings {
@@ -109,8 +124,17 @@ pub fn Calibration.record(edit self, elapsed_ns: Nanoseconds) -> Outcome {
   claim if @sizes != old @sizes or result is :unmeasurable { ends_trial and not passes }
 
   spec fails_at_limit = ends_trial and not passes and old @sizes.long + 4 > old @max_calls
+  spec bar_ns = max(old @target_ns, 10 * min(old @fastest_ns, elapsed_ns)) * (1 << old @overruns)
+  spec is_overrun = ends_trial
+    and not passes
+    and not fails_at_limit
+    and (old @short_readings).last() is some(short_ns)
+    and min(short_ns, elapsed_ns) >= bar_ns
 
-  claim (result is :unmeasurable) == (fails_at_limit and old @retries >= 4)
+  claim (result is :unmeasurable)
+    == ((fails_at_limit and old @retries >= 4) or (is_overrun and old @overruns == 5))
+  claim @fastest_ns == min(old @fastest_ns, elapsed_ns)
+  claim @overruns == old @overruns + Int(is_overrun and result is :unsettled)
   claim @retries == old @retries + Int(fails_at_limit and result is :unsettled)
 
   // Readings are kept as they came, and never outlive the attempt that they were taken in.
@@ -122,6 +146,7 @@ pub fn Calibration.record(edit self, elapsed_ns: Nanoseconds) -> Outcome {
     @short_readings == old @short_readings + [elapsed_ns] and @long_readings == old @long_readings
   }
 
+  @fastest_ns = min(@fastest_ns, elapsed_ns)
   if @next_length() is :short {
     @short_readings.push(elapsed_ns)
     return :unsettled
@@ -132,6 +157,7 @@ pub fn Calibration.record(edit self, elapsed_ns: Nanoseconds) -> Outcome {
     return if @long_readings.size == trials { :settled(@sizes) } else { :unsettled }
   }
 
+  briefer_ns = min(@short_readings[@short_readings.size - 1], elapsed_ns)
   @short_readings.clear()
   @long_readings.clear()
   short = min(2 * @sizes.short, @max_calls / long_factor)
@@ -141,6 +167,11 @@ pub fn Calibration.record(edit self, elapsed_ns: Nanoseconds) -> Outcome {
     return :unsettled
   }
 
+  if briefer_ns >= @overrun_ns() {
+    if @overruns == max_overruns - 1 { return :unmeasurable }
+    @overruns += 1
+  }
+
   @sizes = Sizes { short, long: long_factor * short }
   :unsettled
 }
@@ -148,6 +179,11 @@ pub fn Calibration.record(edit self, elapsed_ns: Nanoseconds) -> Outcome {
 fn Calibration.clears_target(self) -> Bool {
   @short_readings.all(short => short >= @target_ns / short_divisor)
     and @long_readings.all(long => @short_readings.all(short => long - short >= @target_ns))
+}
+
+// How long both batches of a failed trial have to take for it to be an overrun.
+fn Calibration.overrun_ns(self) -> i128 {
+  max(i128(@target_ns), overrun_factor * i128(@fastest_ns)) * (1 << @overruns)
 }
 
 // What it found, once the sizes have settled.
@@ -172,5 +208,10 @@ pub fn with_reading(
 }
 
 pub spec fn Calibration.is_fresh(self) -> Bool {
-  @sizes.short == 1 and @short_readings.is_empty() and @long_readings.is_empty() and @retries == 0
+  @sizes.short == 1
+    and @short_readings.is_empty()
+    and @long_readings.is_empty()
+    and @retries == 0
+    and @fastest_ns == Int.max_value()
+    and @overruns == 0
 }

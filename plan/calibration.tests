@@ -59,3 +59,20 @@ test "calls that take no time are unmeasurable" {
   reading = each(0, 25, Int.max_value())
   expect calibrate(each(5, 1 << 40, Int.max_value()), (_, _) => reading) == :unmeasurable
 }
+
+// The first reading is the fastest. The trials after it fail, with `failed_ns` in both batches.
+fn with_failed_trials(first_ns: Int, failed_ns: [Int]) -> Outcome {
+  calibrate(1 << 40, (number, calls) => {
+    if number < 2 { first_ns } else { failed_ns.get(number / 2 - 1) else first_ns + 1000 * calls }
+  })
+}
+
+test "the sixth overrun ends calibration, and each has to take twice the one before" {
+  (first_ns, bar_ns) = each((10, 3000), (5000, 50_000))
+  var failed_ns = List.filled_by(6, i => bar_ns << i)
+  expect with_failed_trials(first_ns, failed_ns) == :unmeasurable
+  expect with_failed_trials(first_ns, failed_ns[..5]) is :settled(_)
+
+  failed_ns[each(0, 5)] -= 1
+  expect with_failed_trials(first_ns, failed_ns) is :settled(_)
+}
