@@ -232,3 +232,22 @@ test "a limit that leaves little room for extra calls gets false winners in at m
   writer = Writer { call_ns: 1000, flush_ns: 500 * period, period }
   expect winners(reports_against(1500.0, writer, Options { max_calls }, 200)) <= 50
 }
+
+// The machine never pauses, but a run only holds a few of its flushes.
+const rare_writer = Writer { call_ns: 1000, flush_ns: 200_000_000, period: 200_000 }
+
+test "a writer that's swamped by its own rare flush is told what helps" {
+  errors = List.filled_by(100, seed => seed).filter_map(seed => {
+    _ = run_against_old(10_000.0, rare_writer, Options { seed }).report() catch error {
+      return "{error}"
+    }
+
+    none
+  })
+
+  expect Set.of(errors).keys() == [
+    `the timing of "new" was swamped by a pause, other noise or its own rare slow calls. Run the comparison again, and if this comes back, raise Options.blocks or Options.min_batch_ns`,
+  ]
+  options = each(Options { blocks: 120 }, Options { min_batch_ns: 20_000_000 })
+  expect reports_against(10_000.0, rare_writer, options, 100).size >= 95
+}
