@@ -1,7 +1,7 @@
 // Compares candidates whose calls don't all cost the same, such as a writer that flushes now and
 // then. The cost to be found is the mean.
 
-import fairbench { CallLimit, Comparison, Options, Report }
+import fairbench { CallLimit, Comparison, Options, Report, ReportError }
 import random
 
 const tick = 100
@@ -250,4 +250,28 @@ test "a writer that's swamped by its own rare flush is told what helps" {
   ]
   options = each(Options { blocks: 120 }, Options { min_batch_ns: 20_000_000 })
   expect reports_against(10_000.0, rare_writer, options, 100).size >= 95
+}
+
+// Its flushes are half its time, and come every 2 to 25 blocks.
+test "whatever its period, a disturbed writer is told to raise options that get it a report" {
+  set_time_limit(120s)
+  var refusals = 0, cures = [0, 0]
+  for period in 40_000..=400_000 by 40_000 {
+    writer = Writer { call_ns: 1000, flush_ns: 1000 * period, period }
+    for seed in 0..100 {
+      _ = run_against_old(10_000.0, writer, Options { seed }).report() catch :disturbed(name) {
+        advice = "{ReportError.disturbed(name)}"
+        expect advice.contains("raise Options.blocks or Options.min_batch_ns")
+        refusals += 1
+        for i, raised in [
+          Options { seed, blocks: 300 },
+          Options { seed, min_batch_ns: 50_000_000 },
+        ] {
+          cures[i] += Int(against_old(10_000.0, writer, raised) is not none)
+        }
+      }
+    }
+  }
+
+  expect refusals >= 10 and cures.all(count => 100 * count >= 95 * refusals)
 }
