@@ -139,7 +139,7 @@ Times are in nanoseconds, and a candidate is an index into the names.
 | `comparison.planned_rounds`, `completed_rounds()` | Show progress. |
 | `comparison.block_forecast_ns` | How long one block should take. It's none until every candidate is calibrated, or if an Int can't count it. Once there is one, it stays the same. |
 | `comparison.set_blocks(blocks)` | Changes the number of blocks, to at least 2. It fails with `:too_many_rounds` if an Int can't count the rounds, or else `:already_measuring` for a different number once a measured batch has been recorded. If it fails, nothing has changed. |
-| `comparison.report()` | Fails with `:unfinished` before the last round, or `:unmeasurable(name)` if a candidate's batch sizes never settled (step 1), or its measured work couldn't be timed (step 6). It fails with `:disturbed(name)` if a pause or other noise swamped a winner's cost, and then you only need to run the comparison again. |
+| `comparison.report()` | Fails with `:unfinished` before the last round, or `:unmeasurable(name)` if a candidate's batch sizes never settled (step 1), or its measured work couldn't be timed (step 6). It fails with `:disturbed(name)` if a pause, other noise or its own rare slow calls swamped a winner's cost. Run the comparison again, and if that error comes back, raise `blocks` or `min_batch_ns`, so that a run holds more of those calls. |
 | `report.costs_ns[a]`, `report.ratio(a, b)` | An `Estimate { value, low, high }` of a's cost, or of a's divided by b's. A ratio's `high` is infinite if b's cost can't be told from zero. |
 | `report.verdict_between(a, b)` | `:winner(candidate)` or `:inconclusive`, which doesn't mean equal. |
 | `report.verdict()` | The same, for a candidate that beats all the others. |

@@ -1,12 +1,7 @@
 # Reviews
 
 ## 2027-01-08, at 812e2fc
-Two bugs, both with candidates that make a slow call now and then. Unless a case says otherwise, the tick is 100 ns, each batch has 25 ns of overhead, the options are the defaults, and the readings are exact. Rates are over seeds counted from 0.
-
-### Bugs
-**2. "Run the comparison again" can be the answer on every run.** The candidates are new and old. new's calls take 1,000 ns, and every 200,000th one flushes for 200 ms more, so its mean is 2,000 ns. old takes 10,000 ns. The machine never pauses.
-
-`report()` fails with `:disturbed("new")`, and says to run the comparison again. README.md says that "you only need to" do that, so a second run should get a report, or the error should say what will help. But the same program was refused in 100 of 100 runs with 2% jitter, and in 6 of 6 on the real clock. Of 200 seeds, 136 get a report, though neither the error nor README.md suggests another seed.
+Unless a case says otherwise, the tick is 100 ns, each batch has 25 ns of overhead, the options are the defaults, and the readings are exact. Rates are over seeds counted from 0.
 
 ### For the owner to decide
 These fall within limits that README.md or NOTES.md names, but could hurt a user.

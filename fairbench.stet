@@ -134,7 +134,7 @@ ReportError is Shown {
       :unmeasurable(name) => "{name} is too fast or too uneven to time within Options.max_calls, or became so after calibration. Raise that limit if you set one, and check that its work isn't optimized away"
       :disturbed(name) => {
         quoted: LogLine = "{name}"  // A plain word is only quoted at the start of a line.
-        "the timing of {quoted} was swamped by a pause or other noise. Run the comparison again"
+        "the timing of {quoted} was swamped by a pause, other noise or its own rare slow calls. Run the comparison again, and if this comes back, raise Options.blocks or Options.min_batch_ns"
       }
     }
   }
@@ -603,7 +603,7 @@ type Flaw = unmeasurable | disturbed
 
 // Says what's wrong, if the candidate beats another with a cost that's too small for the clock, or
 // only noise. That's how work that has vanished looks, if a noisy overhead keeps its batches from
-// reading alike. But if its work showed steadily, then a pause has swamped it.
+// reading alike. But if its work showed steadily, then a pause or a rare slow call has swamped it.
 fn flaw_in_win(found: Report, measured: Measurement, candidate: Size) -> Flaw? {
   proved require found.names.size == measured.plan.sizes.size and candidate < found.names.size
 

@@ -323,7 +323,7 @@ test "a pause that swamps a winner's cost isn't blamed on its code" {
   expect comparison.report() fails :disturbed("b")
   expect comparison.report() fails error
     and "{error}"
-      == `the timing of "b" was swamped by a pause or other noise. Run the comparison again`
+      == `the timing of "b" was swamped by a pause, other noise or its own rare slow calls. Run the comparison again, and if this comes back, raise Options.blocks or Options.min_batch_ns`
 }
 
 test "the same pause in a long batch leaves a report with no winner" {
