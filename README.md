@@ -85,12 +85,13 @@ The outcome is `:failed` if any candidate regressed, else `:undecided` if any is
 Only an undecided outcome has a suggestion. Each undecided candidate needs blocks × (ln(high / low) / ln(1 + margin))² blocks, rounded up. The suggestion is the largest need, and at least twice the present blocks. There's none if that's over 100,000, if any cost is untimed, or if an undecided range reaches 0 or infinity.
 
 ## Fitting a time limit
-When calibration ends, `block_forecast_ns` says how long one block should take, and `set_blocks` changes the number of blocks without calibrating again. This program runs as many as should fit in 10 s.
+When calibration ends, `block_forecast_ns` says how long one block should take, and `set_blocks` changes the number of blocks without calibrating again. This program runs as many as should fit in 10 s, and gives up if that's fewer than 10.
 
 ```stet
-import you/fairbench { BlockCount, Comparison }
+import you/fairbench { Comparison }
 
 const limit_ns = 10_000_000_000
+const min_blocks = 10  // Fewer can give false passes and winners.
 
 fn main() -> u8 {
   deadline = FineClock.nanos() + limit_ns
@@ -107,8 +108,9 @@ fn main() -> u8 {
     comparison.record(batch, FineClock.nanos() - start)
     if not is_fitted and comparison.block_forecast_ns is some(block_ns) {
       usable_ns = (deadline - FineClock.nanos()) * 3 / 4  // The rest is in case it's too low.
-      blocks = BlockCount.of(usable_ns / block_ns) else {
-        Log.line("there's no time for two blocks")
+      blocks = usable_ns / block_ns
+      if blocks < min_blocks {
+        Log.line("there's no time for {min_blocks} blocks")
         return 1
       }
 
@@ -121,6 +123,16 @@ fn main() -> u8 {
   0
 }
 ```
+
+**Few blocks can give false passes and false winners,** since they can agree by chance, or all miss a slow call. These figures are for simulated writers whose calls take 1 ms, with a periodic flush that adds 312.5 us a call on average. Each is out of 1,000 seeds, for a flush on every 16th call, and in brackets for the worst period from 2 to 60.
+
+| Blocks | Passes a 5% check, though it's 9% slower | Gets a winner against its equal |
+|-|-|-|
+| 2 | 145 (1,000) | 312 (1,000) |
+| 3 | 44 (358) | 98 (590) |
+| 5 | 15 (69) | 61 (215) |
+| 10 | 4 (68) | 60 (159) |
+| 30 | 0 (17) | 54 (94) |
 
 **The forecast is no promise.** It only knows calibration's readings, so the blocks take longer if the calls slow down or the machine gets busy, and it leaves out whatever you do between batches. Nothing stops a comparison at your limit, so leave some room.
 
@@ -150,7 +162,7 @@ Times are in nanoseconds, and a candidate is an index into the names.
 
 | `Options` field | Default | Meaning |
 |-|-|-|
-| `blocks` | 30 | Blocks of rounds to measure, at least 2. Raise it for narrower ranges, and lower it for slow candidates. |
+| `blocks` | 30 | Blocks of rounds to measure, at least 2. Raise it for narrower ranges, and lower it for slow candidates, though fewer than 10 can give false passes and winners. |
 | `confidence` | 0.95 | The chance that all the ratios' ranges hold together, and likewise all the costs'. |
 | `min_batch_ns` | 2 ms | How much longer a long batch must take than a short one. At least 100 ticks are always required. With a baseline, so are 20 / margin ticks, rounded up, so that the ticks can't outweigh the margin. Raising it also lengthens the warm-up. |
 | `max_calls` | 2^40 | The most calls in one batch, at least 5. A candidate with occasional slow calls may be refused under a small limit. |

@@ -5,7 +5,6 @@ Unless a case says otherwise, the tick is 100 ns, each batch has 25 ns of overhe
 
 ### For the owner to decide
 These fall within limits that README.md or NOTES.md names, but could hurt a user.
-- **Few blocks, which a time limit now invites.** new takes 1 ms, and 5 ms more on every 16th call, so it's 9% slower than a baseline of 1.2 ms. With 2 blocks, 165 of 200 checks pass, and 76 with 3. With 2% jitter, about 21 do. With 30 blocks, none does. README.md's example accepts 2 blocks, and its only warning about few blocks is for vanished work.
 - **Work left for the next batch is charged to the rival.** The candidates are old and new, and the baseline is old. Both take 100 ns a call, but new leaves 50 ns a call for whichever batch runs next, as garbage might. new is named the fastest in 194 of 200, and every check passes. Seed 0 calls it improved, at 0.757 (0.649 to 0.887).
 - **A slow call that's rarer than the run isn't seen.** new takes 1 ms, and 500 ms more on every 500th call, which is twice a baseline of 1 ms. It's "1.000 (1.000 to 1.000), equivalent", and passes. The report doesn't say that it measured only 352 calls.
 - **Vanished work can pass a check.** Behind an overhead of 50 to 80 us, work that vanished after calibration won and passed in 182 of 1,000 with 2 blocks, 116 with 5, and 9 with 30.
