@@ -7,9 +7,12 @@ import ./schedule
 // Returns none if the time is too large to count.
 pub fn block_ns(all: [Calibrated], plan: Plan) -> Nanoseconds? {
   proved require all.size == plan.sizes.size
+  proved require every i, own in all { plan.sizes[i].short >= own.sizes.short }
 
   spec hundredths = schedule.rounds_per_block(all.size)
     * range_list(0, all.size).sum(i => due_hundredths(all[i], plan.mean_pair_calls(plan.sizes[i])))
+
+  claim result != 0
 
   // It's rounded up, and is none only if an Int can't count it.
   claim match result {
@@ -19,6 +22,8 @@ pub fn block_ns(all: [Calibrated], plan: Plan) -> Nanoseconds? {
 
   shares =
     List.filled_by(all.size, i => round_hundredths(all[i], plan.mean_pair_calls(plan.sizes[i])))
+  prove shares.sum() > 0 and shares.sum() * schedule.rounds_per_block(all.size) == hundredths
+
   Int.of(try shares.sum().mul_div(schedule.rounds_per_block(all.size), 100, :ceiling))
 }
 
@@ -28,7 +33,9 @@ pub fn block_ns(all: [Calibrated], plan: Plan) -> Nanoseconds? {
 // 12% of its ten readings covers a batch of three times its calibrated short size. Calls beyond
 // that are counted at the slope of those readings, so that an overhead isn't multiplied with them.
 fn round_hundredths(own: Calibrated, pair_calls: i128) -> i128 {
-  claim result == due_hundredths(own, pair_calls)
+  proved require pair_calls >= 3 * own.sizes.short
+
+  claim result == due_hundredths(own, pair_calls) and result > 0
 
   short = i128(own.sizes.short)
   further = (own.long_ns - own.short_ns).mul_div(10 * (pair_calls - 6 * short), 3 * short, :ceiling)
@@ -40,5 +47,5 @@ fn round_hundredths(own: Calibrated, pair_calls: i128) -> i128 {
 spec fn due_hundredths(own: Calibrated, pair_calls: Int) -> Int {
   short = own.sizes.short
   further = 10 * (own.long_ns - own.short_ns) * (pair_calls - 6 * short)
-  12 * (own.short_ns + own.long_ns) + (further + 3 * short - 1).floor_div(3 * short)
+  (36 * short * (own.short_ns + own.long_ns) + further + 3 * short - 1) / (3 * short)
 }

@@ -32,13 +32,16 @@ pub fn Plan.extras(self, sizes: Sizes) -> Extras {
   proved require sizes.long <= @max_calls
 
   claim 1 <= sizes.short + result.fewest and sizes.long + result.most <= @max_calls
-  claim result.fewest <= 0 <= result.most
+  claim result.fewest <= 0 <= result.most and result.fewest < result.most
   claim sizes.short + result.most < sizes.long + result.fewest
   claim if 7 * sizes.short <= @max_calls {
     result.fewest == 0 and result.most == 3 * sizes.short - 2
   }
 
-  // If its calls all cost the same, a whole short batch takes at least a third of the target.
+  // If its calls all cost the same, a short batch takes a third of the target, so it keeps ten
+  // ticks.
+  claim (sizes.short + result.fewest) * @target_ticks >= 30 * sizes.short
+
   briefest = sizes.short.ceil_div(@target_ticks / (3 * readings.min_measured_ticks))
   width = 3 * sizes.short - 2
   most = min(width, @max_calls - sizes.long)

@@ -35,7 +35,9 @@ fn largest_like(own: Calibrated, all: [Calibrated]) -> Sizes {
   claim is_largest_like(result, own, all)
 
   var largest = own.sizes
-  for other in all {
+  for at, other in all {
+    invariant is_largest_like(largest, own, all[..at])
+
     if other.sizes.short > largest.short and is_within(own, other) and is_within(other, own) {
       largest = other.sizes
     }
@@ -46,9 +48,11 @@ fn largest_like(own: Calibrated, all: [Calibrated]) -> Sizes {
 
 // Whether neither the sizes of `own` nor its time per call is over the factor times the other's.
 fn is_within(own: Calibrated, other: Calibrated) -> Bool {
-  own.sizes.short <= like_factor * other.sizes.short
-    and own.total_ns().mul_div(other.sizes.short, own.sizes.short, :ceiling) is some(scaled_ns)
-    and scaled_ns <= like_factor * other.total_ns()
+  claim result == is_at_most_fourfold(own, other)
+
+  if own.sizes.short > like_factor * other.sizes.short { return false }
+  allowed_ns = (like_factor * other.total_ns()).mul_div(own.sizes.short, other.sizes.short, :floor)
+  own.total_ns() <= (allowed_ns else panic("it's at most 16 times the other's total"))
 }
 
 spec fn is_largest_like(sizes: Sizes, own: Calibrated, all: [Calibrated]) -> Bool {
@@ -59,12 +63,12 @@ spec fn is_largest_like(sizes: Sizes, own: Calibrated, all: [Calibrated]) -> Boo
     }
 }
 
-// A candidate's ten readings hold 25 times the calls of its short batch.
 spec fn are_alike(a: Calibrated, b: Calibrated) -> Bool {
-  a_ns = (a.short_ns + a.long_ns) * b.sizes.short
-  b_ns = (b.short_ns + b.long_ns) * a.sizes.short
+  is_at_most_fourfold(a, b) and is_at_most_fourfold(b, a)
+}
+
+// A candidate's ten readings hold 25 times the calls of its short batch.
+spec fn is_at_most_fourfold(a: Calibrated, b: Calibrated) -> Bool {
   a.sizes.short <= 4 * b.sizes.short
-    and b.sizes.short <= 4 * a.sizes.short
-    and a_ns <= 4 * b_ns
-    and b_ns <= 4 * a_ns
+    and (a.short_ns + a.long_ns) * b.sizes.short <= 4 * (b.short_ns + b.long_ns) * a.sizes.short
 }
