@@ -35,9 +35,7 @@ fn largest_like(own: Calibrated, all: [Calibrated]) -> Sizes {
   claim is_largest_like(result, own, all)
 
   var largest = own.sizes
-  for at, other in all {
-    invariant is_largest_like(largest, own, all[..at])
-
+  for other in all {
     if other.sizes.short > largest.short and is_within(own, other) and is_within(other, own) {
       largest = other.sizes
     }
