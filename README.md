@@ -134,7 +134,7 @@ fn main() -> u8 {
 | 10 | 4 (68) | 60 (159) |
 | 30 | 0 (17) | 54 (94) |
 
-**The forecast is no promise.** It only knows calibration's readings, so the blocks take longer if the calls slow down or the machine gets busy, and it leaves out whatever you do between batches. Nothing stops a comparison at your limit, so leave some room.
+**The forecast is no promise.** It only knows calibration's readings, so the blocks take longer if the calls slow down, cost more in larger batches or meet a busy machine, and it leaves out whatever you do between batches. Nothing stops a comparison at your limit, so leave some room.
 
 The forecast follows the batches that will be run. In each round, a candidate counts for 0.12 of the five short and five long readings that settled its sizes, which covers a batch of three times that short size. Where its mean measured batch has more calls or fewer, the difference is counted at the slope of those readings, so an overhead doesn't grow with it. The block's total is rounded up.
 
@@ -171,9 +171,9 @@ Times are in nanoseconds, and a candidate is an index into the names.
 | `margin` | 0.05 | By what fraction a candidate may be slower than the baseline, from 0.001 to 1. It has no effect without a baseline. |
 
 ## How it works
-1. **Calibration,** which is also the warm-up. Each candidate gets a short batch, and a long one with four times the calls. They double until five long ones all outlast five short ones by the time above, and each short one lasts a tenth of that time. Sizes that `max_calls` won't let grow get five attempts. Doubling can't outgrow slow calls that grow with the batches, such as a growing array's copy, so a candidate is `:unmeasurable` at its sixth *overrun*. That's a failed trial in which both batches took the time above and ten times its fastest reading, a bar that each overrun doubles. Give such an array its room beforehand.
+1. **Calibration,** which is also the warm-up. Each candidate gets a short batch, and a long one with four times the calls. They double until five long ones all outlast five short ones by the time above, and each short one lasts a tenth of that time. Sizes that `max_calls` won't let grow get five attempts. A candidate is also `:unmeasurable` at its sixth *overrun*. That's a trial that fails though both its batches took that time, and ten times the candidate's fastest reading. Each overrun doubles how long the next must be. This stops slow calls that grow with the batches, such as a growing array's copy, which doubling can never outweigh. Give such an array its room beforehand.
 2. **Shared sizes.** Each candidate is measured at the largest sizes of any that's like it. Two are alike if they're within a factor of four, both in size and in time per call over the ten readings that settled them. So when all are alike they run the same batches, and a far slower one keeps its own.
-3. **Rounds.** A round has one batch of each of the n candidates. A block has 2n rounds, or 4n if n is odd, in shuffled order. It's a Williams design at each batch size, which balances both positions and who follows whom in a round. Each batch gets a random number of extra calls, up to three short batches' less two, so that periodic work such as a flush seldom stays in step with the blocks. Near `max_calls`, calls are taken away instead, as long as a short batch should still last 10 ticks.
+3. **Rounds.** A round has one batch of each of the n candidates. A block has 2n rounds, or 4n if n is odd, in shuffled order. It's a Williams design at each batch size, which balances both positions and who follows whom in a round. Each batch gets a random number of extra calls, under three times its short size, so that periodic work such as a flush seldom stays in step with the blocks. Near `max_calls`, calls are taken away instead, as long as a short batch should still last 10 ticks.
 4. **Fit.** A candidate's cost in a block is the slope of time against calls, which leaves out fixed overhead.
 5. **Ranges.** Each block is one sample. Costs get Student's t intervals, and ratios get Fieller's, paired by block. Both are corrected for how many there are (Bonferroni), and widened by a tick for each reading.
 6. **The clock again,** since a candidate's work can vanish after calibration. There's no report if one of its long batches took under 10 ticks, or if all its batches in some block were less than 10 ticks apart. Nor is there one if it would beat another candidate, though on average its long batches didn't outlast its short ones by 10 ticks, or though its cost may be only noise. That's when its range reaches 0, and in a quarter or more of the blocks its fastest long batch didn't outlast its fastest short one by 10 ticks. Every planned round is still run first. The error is `:disturbed` for a candidate whose mean is too small, though its work showed in over three quarters of the blocks, and otherwise `:unmeasurable`. An unmeasurable candidate is named before a disturbed one.
@@ -183,7 +183,7 @@ The ranges assume that blocks are roughly independent and normal, and they descr
 **A call may have no one cost.** If it depends on how far into its batch the call comes, as when a collection fills or a cache warms, the reported cost holds only for the size that was measured, and a ratio between different sizes can mislead. Sizes can still differ between candidates that aren't alike, or between two when a third is like only one of them. `batch.calls` shows whether they do.
 
 **Periodic slow calls.** With the default options and eight or more calls in a short batch, a simulated writer that flushes got a false winner against its equal in 4.5 runs of 100 over all the periods tried, and in 8 at the worst. These limits remain:
-- With fewer calls in a short batch, the worst period gave about 11 in 100.
+- With fewer calls in a short batch, the worst period gave about 10 in 100.
 - A `max_calls` under seven short batches leaves less room for extra calls, and the worst period gave about 20 in 100.
 - A slow call that's rarer than the whole run may not be seen at all. Raise `blocks` or `min_batch_ns` until a run holds several.
 - Flushes can happen to make all of a block's batches read alike, which gets `:unmeasurable` (step 6). At the worst period, with exact readings, that was 2 runs in 100, or 10 with two calls in a short batch.
@@ -200,7 +200,9 @@ The proofs stop at the formulas. They say what goes into the fit and the ranges,
 **Calibration and batch sizes**
 - Calibration readings never enter the estimate. They do choose the batch sizes.
 - Calibration accepts sizes exactly when the candidate's own readings pass the test in step 1. The margin only affects that test if there's a baseline. That the sizes double until then, and that calibration ends, are only tested.
-- Each candidate is measured at its own sizes, give or take half a short batch, rounded up. No batch has more than `max_calls`.
+- Calibration gives up on a candidate exactly at its sixth overrun, or its fifth failure at the largest sizes. That this stops a growing array in time, and spares slow calls and large overheads, is only tested.
+- Each candidate is measured at the largest sizes of any that's like it (step 2). So when all are alike they're measured at the same sizes, and sharing never shrinks a candidate's own.
+- A measured batch has its size plus the round's extra calls. Calls are only taken away if `max_calls` is under seven short batches, and no batch has more than `max_calls`.
 - Every `max_calls` that's allowed leaves room for each candidate's measured batches to vary in size. That they do vary is only tested.
 
 **Costs and winners**
@@ -222,13 +224,14 @@ The proofs stop at the formulas. They say what goes into the fit and the ranges,
 - Blocks are only suggested for an undecided check whose costs were all timed, and then from twice the present blocks to 100,000. The number itself, and that there is one when there should be, are only tested.
 
 **The forecast, and changing the blocks**
-- There's no forecast until every candidate is calibrated. After that it's none only if an Int can't count it, and it never changes. It follows the formula in "Fitting a time limit", and is never 0. That says nothing about how long a block really takes.
+- There's no forecast until every candidate is calibrated. After that it's none only if an Int can't count it, and it never changes. It follows the formula in "Fitting a time limit", and is never 0. That the formula is given the true mean of the measured batches is only tested. That says nothing about how long a block really takes.
 - Until a measured reading is recorded, a change to 2 or more blocks is accepted exactly when an Int can count its rounds, and the planned rounds show it at once. After that, nothing changes the planned rounds. A change that's refused changes nothing.
 - Changing the blocks at the start is the same as starting with that many. Changing them just after a calibration reading is the same as changing them just before it. That a whole run then gets the same batches and report is only tested.
 
 ## What's only tested
 - The arithmetic of the fit, of Student's t and of the intervals. Tests use reference values, and a plain model that works out whole reports from the raw readings, for 2 to 6 candidates and 2 to 30 blocks.
 - That the ranges hold as often as they say, on simulated machines with jitter, warm-up, drift, stalls, a coarse clock and cold caches, and for candidates with periodic slow calls. "Periodic slow calls" above has the limits.
+- That like candidates get their true ratio when a call's cost depends on its place in the batch, and that a mean block takes from 0.8 to 1.1 of the forecast when it doesn't.
 - That a candidate just over the margin seldom passes, and one just under it seldom fails, on those simulated machines. A check is only as sound as its ranges.
 - That whole comparisons with different baselines get the same batches, ranges, winners and refusals.
 - That vanished work seldom wins behind a noisy overhead, and that a candidate with random slow calls is seldom refused.

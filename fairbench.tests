@@ -153,7 +153,6 @@ test "calls that are taken away at the limit leave a short batch ten ticks" {
   expect measured.all(batch => 10 * batch.calls >= 10 * tick)
 }
 
-// Half a short batch of extra calls was the rule once, and the owner allows half as long again.
 test "the measured rounds take at most 1.5 times what half a short batch of extra calls would" {
   short = each(1, 2, 4, 8, 1024)
   options = Options { blocks: 300, min_batch_ns: 3000 * short }
