@@ -1,21 +1,15 @@
+import ./tests/helpers { drive, is_measured }
+
 const brief = Options { blocks: 3, min_batch_ns: 3000 }
 
 fn two_candidates() -> Comparison { Comparison.new(["a", "b"], resolution_ns: 1, options: brief) }
 
-// Runs a comparison to its end, and returns the batches that it asked for.
-fn Comparison.drive(edit self, time: fn(Batch) -> Int) -> List<Batch> {
-  var batches = List<Batch>()
-  while @next() is some(batch) {
-    @record(batch, time(batch))
-    batches.push(batch)
-  }
-
-  batches
-}
-
 test "the cheaper call wins, despite its larger overhead" {
   var comparison = two_candidates()
-  _ = comparison.drive(batch => [30 * batch.calls, 900_000 + 20 * batch.calls][batch.candidate])
+  _ = drive(
+    edit comparison,
+    batch => [30 * batch.calls, 900_000 + 20 * batch.calls][batch.candidate],
+  )
   found = comparison.report()
   expect found.costs_ns.map(cost => cost.value) == [30.0, 20.0]
   expect found.ratio(0, 1).value == 1.5
@@ -45,7 +39,7 @@ test "by default, a long batch outlasts a short one by 2 ms and by 100 ticks" {
   )
 
   var comparison = Comparison.new(["a", "b"], tick)
-  measured = comparison.drive(batch => cost * batch.calls).filter(batch => batch.place is not none)
+  measured = drive(edit comparison, batch => cost * batch.calls).filter(is_measured)
   expect Set.of(measured.map(batch => batch.calls)) == Set.of(expected_calls)
   expect measured.size == 30 * 4 * 2
 }
@@ -97,7 +91,7 @@ test "every planned round is run before there's a report, whoever is ahead" {
 test "the batches that a caller is given are balanced in each block" {
   count = each(2..6)
   var comparison = Comparison.new(List.filled_by(count, i => "{i}"), 1, brief)
-  batches = comparison.drive(batch => 99 * batch.calls).filter(batch => batch.place is not none)
+  batches = drive(edit comparison, batch => 99 * batch.calls).filter(is_measured)
   for block in batches.chunks(batches.size / brief.blocks) {
     var seen = Map<(Int, Int), Int>()
     for index, batch in block { seen.increment((batch.candidate, index % count)) }
@@ -107,8 +101,9 @@ test "the batches that a caller is given are balanced in each block" {
 
 test "a candidate that was slow during calibration isn't held to it" {
   var comparison = two_candidates()
-  _ = comparison.drive(
-    batch => batch.calls * if batch.place is none and batch.candidate == 0 { 70 } else { 10 }
+  _ = drive(
+    edit comparison,
+    batch => batch.calls * if batch.place is none and batch.candidate == 0 { 70 } else { 10 },
   )
   expect comparison.report().costs_ns.map(cost => cost.value) == [10.0, 10.0]
   expect comparison.report().verdict() == :inconclusive
@@ -117,8 +112,8 @@ test "a candidate that was slow during calibration isn't held to it" {
 test "measured batches span many ticks of a coarse clock" {
   tick = each(1, 1000, 15_625_000)
   var comparison = Comparison.new(["a", "b"], tick, Options { blocks: 2, min_batch_ns: 0 })
-  batches = comparison.drive(batch => batch.calls * [3, 800][batch.candidate] / tick * tick)
-  for batch in batches.filter(batch => batch.place is not none) {
+  batches = drive(edit comparison, batch => batch.calls * [3, 800][batch.candidate] / tick * tick)
+  for batch in batches.filter(is_measured) {
     expect batch.calls * [3, 800][batch.candidate] >= 33 * tick
   }
 
@@ -127,20 +122,20 @@ test "measured batches span many ticks of a coarse clock" {
 
 test "a slow first call doesn't end a comparison that's limited to five calls a batch" {
   var comparison = Comparison.new(["a", "b"], 100, Options { max_calls: 5 })
-  batches = comparison.drive(batch => {
+  batches = drive(edit comparison, batch => {
     batch.calls * 100_000_000 + if batch.number == 0 { 1_000_000_000 } else { 0 }
   })
 
   expect comparison.report().costs_ns.map(cost => cost.value) == [1e8, 1e8]
   expect comparison.report().verdict() == :inconclusive
-  measured = batches.filter(batch => batch.place is not none)
+  measured = batches.filter(is_measured)
   expect Set.of(measured.map(batch => batch.calls)) == Set.of([1, 2, 4, 5])
 }
 
 test "extra calls stop at the limit" {
   max_calls = each(400, 401, 402)
   var comparison = Comparison.new(["a", "b"], 1, Options { ..brief, blocks: 500, max_calls })
-  batches = comparison.drive(batch => 10 * batch.calls)
+  batches = drive(edit comparison, batch => 10 * batch.calls)
   expect batches.map(batch => batch.calls).max() == max_calls
   expect comparison.report().costs_ns.map(cost => cost.value) == [10.0, 10.0]
 }
@@ -149,7 +144,7 @@ test "calls that are taken away at the limit leave a short batch ten ticks" {
   tick = each(1, 10, 30)
   var comparison =
     Comparison.new(["a", "b"], tick, Options { ..brief, blocks: 500, max_calls: 400 })
-  measured = comparison.drive(batch => 10 * batch.calls).filter(batch => batch.place is not none)
+  measured = drive(edit comparison, batch => 10 * batch.calls).filter(is_measured)
   expect measured.all(batch => 10 * batch.calls >= 10 * tick)
 }
 
@@ -157,7 +152,7 @@ test "the measured rounds take at most 1.5 times what half a short batch of extr
   short = each(1, 2, 4, 8, 1024)
   options = Options { blocks: 300, min_batch_ns: 3000 * short }
   var comparison = Comparison.new(["a", "b"], 1, options)
-  measured = comparison.drive(batch => 1000 * batch.calls).filter(batch => batch.place is not none)
+  measured = drive(edit comparison, batch => 1000 * batch.calls).filter(is_measured)
   mean_calls = F64(measured.sum(batch => batch.calls)) / F64(measured.size)
   expect mean_calls <= 1.5 * F64(5 * short + short.ceil_div(2)) / 2.0
 }
@@ -168,7 +163,7 @@ test "under any limit that's allowed, a candidate's short and long batches both 
   // The first candidate needs the largest sizes that the limit allows, and the second the smallest.
   costs = [1000.ceil_div(max_calls / 4), 1000]
   var comparison = Comparison.new(["a", "b"], 1, Options { ..brief, blocks: 30, max_calls })
-  batches = comparison.drive(batch => costs[batch.candidate] * batch.calls)
+  batches = drive(edit comparison, batch => costs[batch.candidate] * batch.calls)
   for candidate in 0..2 {
     own = batches.filter(batch => batch.place is not none and batch.candidate == candidate)
     calls = own.map(batch => batch.calls).sorted()
@@ -178,14 +173,14 @@ test "under any limit that's allowed, a candidate's short and long batches both 
 
 test "the largest batches have room for their extra calls" {
   var comparison = Comparison.new(["a", "b"], 1, Options { ..brief, max_calls: Int.max_value() })
-  batches = comparison.drive(batch => batch.calls >> 50)
+  batches = drive(edit comparison, batch => batch.calls >> 50)
   expect batches.any(batch => batch.place is not none and batch.calls > 1 << 62)
   expect comparison.report().verdict() == :inconclusive
 }
 
 test "a candidate whose work was optimized away is named, and doesn't win" {
   var comparison = two_candidates()
-  batches = comparison.drive(batch => 25 + batch.calls * [10, 0][batch.candidate])
+  batches = drive(edit comparison, batch => 25 + batch.calls * [10, 0][batch.candidate])
   expect batches.all(batch => batch.place is none)
   expect comparison.report() fails :unmeasurable("b")
 }
@@ -194,7 +189,7 @@ test "a candidate whose work was optimized away is named, and doesn't win" {
 // b's measured batches, where `work` gives the time of all the calls.
 fn with_measured_work(overhead: Int, work: fn(Batch, Place) -> Int) -> Comparison {
   var comparison = Comparison.new(["a", "b"], resolution_ns: 100)
-  _ = comparison.drive(batch => {
+  _ = drive(edit comparison, batch => {
     if batch.candidate == 1 and batch.place is some(place) { return overhead + work(batch, place) }
     overhead + 100 * batch.calls
   })
@@ -215,7 +210,7 @@ test "of several candidates, the error names the one whose work vanished" {
   idle = each(0..4)
   passes_calibration = each(false, true)
   var comparison = Comparison.new(names, 1, brief)
-  _ = comparison.drive(batch => {
+  _ = drive(edit comparison, batch => {
     does_work = batch.candidate != idle or (passes_calibration and batch.place is none)
     if does_work { 25 + 10 * batch.calls } else { 25 }
   })
@@ -306,7 +301,7 @@ test "a stall that outweighs all the work leaves the report inconclusive" {
 // batch of that length.
 fn with_pause(length: schedule.Length, pause_ns: Int) -> Comparison {
   var comparison = Comparison.new(["a", "b"], resolution_ns: 100), has_paused = false
-  _ = comparison.drive(batch => {
+  _ = drive(edit comparison, batch => {
     elapsed_ns = 25 + [1000, 100][batch.candidate] * batch.calls
     if has_paused or batch.candidate != 1 or batch.place is none { return elapsed_ns }
     has_paused = is_short(batch) == (length is :short)
@@ -341,7 +336,7 @@ test "no pause, wherever it falls in the rounds, gets a sound candidate called u
   paused = each(0..count * schedule.rounds_per_block(count))
   pause_ns = each(1_000_000, 500_000_000, 3_600_000_000_000)
   var comparison = Comparison.new(List.filled_by(count, i => "{i}"), resolution_ns: 100)
-  _ = comparison.drive(batch => {
+  _ = drive(edit comparison, batch => {
     is_paused = batch.place == Place { block, round: paused / count, position: paused % count }
     25 + [1000, 100, 1][batch.candidate] * batch.calls + if is_paused { pause_ns } else { 0 }
   })
@@ -359,7 +354,7 @@ type Fate = slow | paused | noisy | idle
 fn with_fates(fates: [Fate]) -> Comparison {
   names: List<Text> = ["a", "b", "c", "d"]
   var comparison = Comparison.new(copy names[..fates.size], 100), has_paused = Set<Size>()
-  _ = comparison.drive(batch => {
+  _ = drive(edit comparison, batch => {
     fate = fates[batch.candidate]
     plain_ns = 25 + batch.calls * if fate is :slow { 1000 } else { 100 }
     place = batch.place else return plain_ns
@@ -391,7 +386,7 @@ test "a candidate is only disturbed if its work showed in over three quarters of
   (stalled_blocks, wanted) =
     each((4, ReportError.disturbed("b")), (5, ReportError.unmeasurable("b")))
   var comparison = Comparison.new(["a", "b"], 100, Options { blocks: 20 })
-  _ = comparison.drive(batch => {
+  _ = drive(edit comparison, batch => {
     is_stalled = batch.place is some(place) and place.block < stalled_blocks and is_short(batch)
     25
       + [1000, 100][batch.candidate] * batch.calls
@@ -404,7 +399,7 @@ test "a candidate is only disturbed if its work showed in over three quarters of
 // The costs of those two blocks cancel, and are so large that an F64 loses the work beside them.
 test "a candidate doesn't win with a cost that was rounded away" {
   var comparison = Comparison.new(["a", "b"], 1, Options { ..brief, blocks: 2, confidence: 5e-324 })
-  _ = comparison.drive(batch => {
+  _ = drive(edit comparison, batch => {
     place = batch.place else return 1000 * batch.calls
     if batch.candidate == 0 { return batch.calls << 58 }
     10 * batch.calls + if (batch.calls < 4) == (place.block == 0) { 1 << 62 } else { 0 }
@@ -425,7 +420,7 @@ test "any measured readings are too brief, or give a report whose estimates are 
   var comparison = Comparison.new(["a", "b"], 1, Options { ..brief, seed, confidence })
   var by_block = Map<(Size, Size), List<Int>>(), too_brief = List<Size>()
   var fastest = Map<(Size, Size, Bool), Int>()
-  _ = comparison.drive(batch => {
+  _ = drive(edit comparison, batch => {
     place = batch.place else return 1000 * batch.calls
     reading = readings[batch.number % readings.size].saturating_add(cost * batch.calls)
     by_block.get_or_insert((batch.candidate, place.block), []).push(reading)

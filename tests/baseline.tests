@@ -1,22 +1,9 @@
 // Checks candidates against a baseline, as a caller would.
 
 import fairbench { Batch, Check, Comparison, Confidence, Margin, Options, Report }
+import ./helpers { drive, old_and_new, overhead_ns, tick }
 
-const tick = 100
-const overhead_ns = 25
-const old_and_new: List<Text> = ["old", "new"]
 const against_old = Options { baseline: "old" }
-
-// Runs a comparison to its end, and returns the batches that it asked for.
-fn drive(edit comparison: Comparison, time: fn(Batch) -> Int) -> List<Batch> {
-  var batches = List<Batch>()
-  while comparison.next() is some(batch) {
-    comparison.record(batch, time(batch))
-    batches.push(batch)
-  }
-
-  batches
-}
 
 // The calls in the long batch that ended calibration.
 fn settled_calls(batches: [Batch]) -> Int? {

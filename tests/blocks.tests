@@ -4,33 +4,7 @@ import fairbench { Batch, BlockCount, Comparison, Options }
 import random
 import sim
 import tasks
-
-const tick = 100
-const ms = 1_000_000
-const old_and_new: List<Text> = ["old", "new"]
-
-// Runs batches until one is wanted that `stops` the run, or to the end, and returns them.
-fn run_until(
-  edit comparison: Comparison,
-  stops: fn(Batch) -> Bool,
-  time: fn(Batch) -> Int,
-) -> List<Batch> {
-  var batches = List<Batch>()
-  while comparison.next() is some(batch) and not stops(batch) {
-    comparison.record(batch, time(batch))
-    batches.push(batch)
-  }
-
-  batches
-}
-
-fn calibrate(edit comparison: Comparison, time: fn(Batch) -> Int) -> List<Batch> {
-  run_until(edit comparison, batch => batch.place is not none, time)
-}
-
-fn finish(edit comparison: Comparison, time: fn(Batch) -> Int) -> List<Batch> {
-  run_until(edit comparison, _ => false, time)
-}
+import ./helpers { calibrate, drive, ms, old_and_new, run_until, tick }
 
 // Calibration takes 20 batches at these costs.
 fn slow_time(batch: Batch) -> Int { [100, 150][batch.candidate] * ms * batch.calls }
@@ -44,12 +18,12 @@ test "a comparison that's fitted to 30 s is the one that started with 7 blocks" 
   expect comparison.planned_rounds == 120
   comparison.set_blocks(7)
   expect comparison.planned_rounds == 28 and comparison.block_forecast_ns == forecast_ns
-  measured = finish(edit comparison, slow_time)
+  measured = drive(edit comparison, slow_time)
   expect measured.sum(slow_time) == 20_500 * ms
   expect "{comparison.report()}".ends_with("\nFastest: old")
 
   var direct = Comparison.new(old_and_new, tick, Options { blocks: 7 })
-  expect finish(edit direct, slow_time) == calibration + measured
+  expect drive(edit direct, slow_time) == calibration + measured
   expect direct.report() == comparison.report()
 }
 
@@ -76,7 +50,7 @@ test "the report and its suggestion go by the new number" {
   var comparison = Comparison.new(old_and_new, tick, Options { baseline: "old", blocks: 100 })
   _ = run_until(edit comparison, batch => batch.number == changed_after, alternating_time)
   comparison.set_blocks(30)
-  _ = finish(edit comparison, alternating_time)
+  _ = drive(edit comparison, alternating_time)
   expect "{comparison.report()}".contains("new against old: 1.050 (1.046 to 1.054), undecided\n")
   expect comparison.report().check?.suggested_blocks == 60
 }
@@ -125,7 +99,7 @@ test "once a measured batch is recorded, the blocks can't change, and the compar
   comparison.set_blocks(3)
 
   var untouched = Comparison.new(old_and_new, tick, Options { blocks: 3 })
-  expect earlier + finish(edit comparison, slow_time) == finish(edit untouched, slow_time)
+  expect earlier + drive(edit comparison, slow_time) == drive(edit untouched, slow_time)
   expect comparison.report() == untouched.report()
 }
 
@@ -140,7 +114,7 @@ test "a batch that was asked for before a change is still taken" {
 
 test "a change doesn't restart a comparison that ended in calibration" {
   var comparison = Comparison.new(old_and_new, tick)
-  _ = finish(edit comparison, _ => 0)
+  _ = drive(edit comparison, _ => 0)
   comparison.set_blocks(7)
   expect comparison.planned_rounds == 28 and comparison.next() is none
   expect comparison.report() fails :unmeasurable("old")
@@ -174,7 +148,7 @@ test "any changes before the rounds give the comparison that started with the la
   }
 
   expect comparison.planned_rounds == direct.planned_rounds
-  expect batches + finish(edit comparison, noisy_time) == finish(edit direct, noisy_time)
+  expect batches + drive(edit comparison, noisy_time) == drive(edit direct, noisy_time)
   expect comparison.report() == direct.report()
   expect comparison.block_forecast_ns == direct.block_forecast_ns
 }

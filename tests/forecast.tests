@@ -1,37 +1,16 @@
-// Reads the forecast of a block's time, as a caller would.
+// Reads the forecast of a block's time, as a caller would. The helpers also check, at every batch,
+// that there's none during calibration and that no measured reading changes it.
 
-import fairbench { Batch, Comparison, Options }
+import fairbench { Comparison, Options }
 import random
-
-const tick = 100
-const ms = 1_000_000
-const old_and_new: List<Text> = ["old", "new"]
-
-// Runs calibration, during which there's no forecast, and returns its readings.
-fn calibrate(edit comparison: Comparison, time: fn(Batch) -> Int) -> List<(Batch, Int)> {
-  var readings = List<(Batch, Int)>()
-  while comparison.next() is some(batch) and batch.place is none {
-    expect comparison.block_forecast_ns is none
-    elapsed_ns = time(batch)
-    comparison.record(batch, elapsed_ns)
-    readings.push((batch, elapsed_ns))
-  }
-
-  readings
-}
-
-// Runs the measured rounds, none of whose readings changes the forecast.
-fn measure(edit comparison: Comparison, time: fn(Batch) -> Int) {
-  forecast_ns = comparison.block_forecast_ns
-  while comparison.next() is some(batch) {
-    comparison.record(batch, time(batch))
-    expect comparison.block_forecast_ns == forecast_ns
-  }
-}
+import ./helpers { calibrate, drive, is_measured, ms, old_and_new, readings_until, tick }
 
 test "the reading that ends calibration brings the forecast" {
   var comparison = Comparison.new(old_and_new, tick)
-  readings = calibrate(edit comparison, batch => [100, 150][batch.candidate] * ms * batch.calls)
+  readings = readings_until(edit comparison, is_measured, batch => {
+    [100, 150][batch.candidate] * ms * batch.calls
+  })
+
   expect readings.size == 20 and readings.sum(((_, ns)) => ns) == 6250 * ms
   expect comparison.block_forecast_ns == 3_000_000_000
 }
@@ -44,8 +23,8 @@ test "the forecast for three candidates counts their twelve rounds" {
 
 test "the forecast leaves out the readings of smaller sizes" {
   var comparison = Comparison.new(old_and_new, tick)
-  readings = calibrate(edit comparison, batch => 25 + 100 * batch.calls)
-  expect readings.size == 72 and readings[71].0.calls == 32_768
+  batches = calibrate(edit comparison, batch => 25 + 100 * batch.calls)
+  expect batches.size == 72 and batches[71].calls == 32_768
   expect comparison.block_forecast_ns == 26_213_840
 }
 
@@ -55,7 +34,7 @@ test "the forecast is rounded up, and stays the same though the calls slow down"
     100 * ms * batch.calls + 100 * ms * Int(batch.number == 1) + Int(batch.number == 2)
   })
 
-  measure(edit comparison, batch => 200 * ms * batch.calls)
+  _ = drive(edit comparison, batch => 200 * ms * batch.calls)
   expect comparison.completed_rounds() == 120
   expect comparison.block_forecast_ns == 2_448_000_001
 }
@@ -64,7 +43,7 @@ test "a forecast that's too large to count is none, and there's still a report" 
   (cost, wanted) = each<(Int, Int?)>((10.pow(17), 2_400_000_000_000_000_000), (10.pow(18), none))
   var comparison = Comparison.new(old_and_new, tick)
   _ = calibrate(edit comparison, batch => cost * batch.calls)
-  measure(edit comparison, batch => cost * batch.calls)
+  _ = drive(edit comparison, batch => cost * batch.calls)
   expect comparison.block_forecast_ns == wanted
   expect comparison.report().verdict() == :inconclusive
 }
@@ -92,7 +71,7 @@ test "there's no forecast if a candidate is unmeasurable in calibration" {
 test "the forecast stays though a candidate proves unmeasurable in the rounds" {
   var comparison = Comparison.new(old_and_new, tick)
   _ = calibrate(edit comparison, batch => 100 * ms * batch.calls)
-  measure(edit comparison, _ => 0)
+  _ = drive(edit comparison, _ => 0)
   expect comparison.report() fails :unmeasurable("old")
   expect comparison.block_forecast_ns == 2400 * ms
 }
@@ -105,17 +84,12 @@ test "the forecast agrees with each candidate's last ten readings, and its measu
   var rng = random.new(each(0..10))
   options = Options { blocks: 16_000 / rounds, min_batch_ns: 30_000, max_calls }
   var comparison = Comparison.new(List.filled_by(count, i => "{i}"), tick, options)
-  readings = calibrate(edit comparison, batch => {
+  readings = readings_until(edit comparison, is_measured, batch => {
     stall_ns = if rng.below(25) == 0 { 100_000 } else { 0 }
     [40, 700, 41, 9000, 150][batch.candidate] * batch.calls + rng.below(500) + stall_ns
   })
 
-  var measured = List<Batch>()
-  measure(edit comparison, batch => {
-    measured.push(batch)
-    batch.calls
-  })
-
+  measured = drive(edit comparison, batch => batch.calls)
   var hundredths = 0
   for candidate in 0..count {
     last = readings.filter(((batch, _)) => batch.candidate == candidate).last_items(10)
@@ -139,7 +113,7 @@ test "the mean block takes from 0.8 to 1.1 of the forecast" {
   options = Options { seed: each(0..20), max_calls: each(1 << 40, 1 << 19) }
   var comparison = Comparison.new(old_and_new, tick, options), total_ns = 0
   _ = calibrate(edit comparison, batch => overhead_ns + costs[batch.candidate] * batch.calls)
-  measure(edit comparison, batch => {
+  _ = drive(edit comparison, batch => {
     elapsed_ns = overhead_ns + costs[batch.candidate] * batch.calls
     total_ns += elapsed_ns
     elapsed_ns

@@ -3,10 +3,7 @@
 
 import fairbench { Batch, Comparison, Options }
 import random
-
-const tick = 100
-const overhead_ns = 25
-const old_and_new: List<Text> = ["old", "new"]
+import ./helpers { drive, old_and_new, overhead_ns, rounded_ns, tick }
 
 // A call pushes one item. If the array is full, it's first copied to one with more room.
 data Array {
@@ -36,10 +33,10 @@ fn is_unmeasurable(comparison: Comparison) -> Bool {
 test "pushing onto an array ends in a report or in :unmeasurable, without huge batches" {
   room = each(1..=100)
   var comparison = Comparison.new(old_and_new, tick), arrays = [Array { room }; 2]
-  while comparison.next() is some(batch) {
+  _ = drive(edit comparison, batch => {
     expect batch.calls <= 1 << 27
-    comparison.record(batch, overhead_ns + arrays[batch.candidate].time(batch.calls))
-  }
+    overhead_ns + arrays[batch.candidate].time(batch.calls)
+  })
 
   expect not is_unmeasurable(comparison) or room != 16
 }
@@ -62,23 +59,17 @@ test "however an array grows, no batch's pushes take 500 times the target" (
   array = Array { room, push_ns, copy_ns, growth_percent: each(200, drawn_growth) }
   var comparison = Comparison.new(old_and_new, tick, Options { blocks: 2, min_batch_ns })
   var arrays = [array; 2]
-  while comparison.next() is some(batch) {
+  _ = drive(edit comparison, batch => {
     expect batch.calls * push_ns < 500 * min_batch_ns
     pause_ns = if batch.number == paused_batch { 1_000_000_000 } else { 0 }
-    comparison.record(batch, fixed_ns + pause_ns + arrays[batch.candidate].time(batch.calls))
-  }
+    fixed_ns + pause_ns + arrays[batch.candidate].time(batch.calls)
+  })
 }
 
 // Whether there's a report. `time` gives a batch's nanoseconds.
 fn gets_report(seed: Int, time: fn(Batch) -> F64) -> Bool {
   var comparison = Comparison.new(old_and_new, tick, Options { seed })
-  while comparison.next() is some(batch) {
-    comparison.record(
-      batch,
-      time(batch).round().to_int() else panic("the simulated time is finite"),
-    )
-  }
-
+  _ = drive(edit comparison, batch => rounded_ns(time(batch)))
   _ = comparison.report() catch _ { return false }
   true
 }

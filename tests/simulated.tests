@@ -3,6 +3,7 @@
 
 import fairbench { Batch, Comparison, Options, Outcome, Report }
 import random
+import ./helpers { drive }
 
 type Trouble = jitter | warm_up | drift | stalls | coarse_clock | cold_caches
 
@@ -43,10 +44,7 @@ fn compare(costs: [F64], trouble: Trouble, seed: Int, baseline: Text? = none) ->
     baseline,
   })
 
-  while comparison.next() is some(batch) {
-    comparison.record(batch, machine.time(batch, costs[batch.candidate]))
-  }
-
+  _ = drive(edit comparison, batch => machine.time(batch, costs[batch.candidate]))
   comparison.report()
 }
 
@@ -111,10 +109,10 @@ test "work that vanished after calibration seldom wins, however noisy the overhe
   wins = List.filled_by(200, seed => seed).count(seed => {
     var comparison = Comparison.new(List.filled_by(count, i => "{i}"), 100, Options { seed })
     var rng = random.new(-1 - seed)
-    while comparison.next() is some(batch) {
+    _ = drive(edit comparison, batch => {
       work_ns = if batch.candidate == 1 and batch.place is not none { 0 } else { 100 * batch.calls }
-      comparison.record(batch, 50_000 + rng.below(noise_ns) + work_ns)
-    }
+      50_000 + rng.below(noise_ns) + work_ns
+    })
 
     report = comparison.report() catch :unmeasurable(_) { return false }
     report.verdict_between(0, 1) == :winner(1)

@@ -2,22 +2,7 @@
 // one cost, so they can only be compared at the same sizes.
 
 import fairbench { Batch, Comparison, Options }
-
-const tick = 100
-const overhead_ns = 25
-const old_and_new: List<Text> = ["old", "new"]
-
-// Runs a comparison to its end, and returns each batch with its reading.
-fn drive(edit comparison: Comparison, work_ns: fn(Batch) -> Int) -> List<(Batch, Int)> {
-  var readings = List<(Batch, Int)>()
-  while comparison.next() is some(batch) {
-    elapsed_ns = overhead_ns + work_ns(batch)
-    comparison.record(batch, elapsed_ns)
-    readings.push((batch, elapsed_ns))
-  }
-
-  readings
-}
+import ./helpers { drive, old_and_new, overhead_ns, readings_of, tick }
 
 // The time of a batch whose i-th call takes i ns.
 fn filling_ns(calls: Int) -> Int { calls * (calls + 1) / 2 }
@@ -25,7 +10,10 @@ fn filling_ns(calls: Int) -> Int { calls * (calls + 1) / 2 }
 test "a filling collection that's 60% slower on every call fails the check" {
   var comparison =
     Comparison.new(old_and_new, tick, Options { baseline: "old", seed: each(0..100) })
-  _ = drive(edit comparison, batch => filling_ns(batch.calls) * [10, 16][batch.candidate] / 10)
+  _ = drive(edit comparison, batch => {
+    overhead_ns + filling_ns(batch.calls) * [10, 16][batch.candidate] / 10
+  })
+
   report = comparison.report()
   expect 1.5 <= report.ratio(1, 0).value <= 1.7 and report.check?.outcome == :failed
 }
@@ -35,9 +23,10 @@ test "a pause in calibration doesn't set two filling collections apart" {
     var comparison = Comparison.new(old_and_new, tick, Options { baseline: "old", seed })
     var seen = 0
     _ = drive(edit comparison, batch => {
-      if batch.candidate != 1 or batch.calls != 1024 { return filling_ns(batch.calls) }
+      elapsed_ns = overhead_ns + filling_ns(batch.calls)
+      if batch.candidate != 1 or batch.calls != 1024 { return elapsed_ns }
       seen += 1
-      filling_ns(batch.calls) + if seen == 2 { 10_000_000 } else { 0 }
+      elapsed_ns + if seen == 2 { 10_000_000 } else { 0 }
     })
 
     report = comparison.report()
@@ -98,11 +87,11 @@ test "like candidates run the same batches, and get their true ratio, whatever t
   options = Options { blocks: 3, min_batch_ns, max_calls: limit else (1 << 40), seed }
   var comparison = Comparison.new(List.filled_by(count, i => "{i}"), tick, options)
   var batches_run = [0; 3]
-  readings = drive(edit comparison, batch => {
+  readings = readings_of(edit comparison, batch => {
     own = drawn[batch.candidate]
     is_paused = batch.place is none and batches_run[batch.candidate] == own.paused_batch % 40
     batches_run[batch.candidate] += 1
-    curve.time_ns(batch.calls) * own.percent / 100 + 10_000_000 * Int(is_paused)
+    overhead_ns + curve.time_ns(batch.calls) * own.percent / 100 + 10_000_000 * Int(is_paused)
   })
 
   expect readings.all(((batch, _)) => batch.calls <= options.max_calls)
@@ -121,9 +110,9 @@ test "like candidates run the same batches, and get their true ratio, whatever t
 }
 
 // Returns the short size that each candidate calibrated to, and the one that it was measured at.
-fn short_sizes(costs: [Int], fixed_ns: Int = 0) -> List<(Int, Int)> {
+fn short_sizes(costs: [Int], fixed_ns: Int = overhead_ns) -> List<(Int, Int)> {
   var comparison = Comparison.new(List.filled_by(costs.size, i => "{i}"), tick)
-  readings = drive(edit comparison, batch => fixed_ns + costs[batch.candidate] * batch.calls)
+  readings = readings_of(edit comparison, batch => fixed_ns + costs[batch.candidate] * batch.calls)
   List.filled_by(costs.size, candidate => {
     expect comparison.report().costs_ns[candidate].value == F64(costs[candidate])
     calls = measured_calls(readings, candidate).sorted()
@@ -138,18 +127,18 @@ test "like candidates get the largest of their sizes, and a far slower one keeps
 }
 
 test "candidates are alike up to a factor of exactly four, in time per call and in size" {
-  expect short_sizes([200_000, 800_000], fixed_ns: -overhead_ns) == [(4, 4), (1, 4)]
-  expect short_sizes([200_000, 800_001], fixed_ns: -overhead_ns) == [(4, 4), (1, 1)]
+  expect short_sizes([200_000, 800_000], fixed_ns: 0) == [(4, 4), (1, 4)]
+  expect short_sizes([200_000, 800_001], fixed_ns: 0) == [(4, 4), (1, 1)]
 
   // Pauses drive one of two equals up to four times the other's sizes, or to eight times.
   (paused_calls, shared) = each((16_384, 32_768), (32_768, 8192))
   var comparison = Comparison.new(old_and_new, tick), previous = 0
-  readings = drive(edit comparison, batch => {
+  readings = readings_of(edit comparison, batch => {
     is_short = batch.calls != 4 * previous
     previous = batch.calls
     is_paused =
       batch.candidate == 1 and batch.place is none and is_short and batch.calls <= paused_calls
-    100 * batch.calls + 20_000_000 * Int(is_paused)
+    overhead_ns + 100 * batch.calls + 20_000_000 * Int(is_paused)
   })
 
   expect settled(readings, 1).short == 2 * paused_calls
@@ -162,5 +151,6 @@ test "a candidate only takes the sizes of those that are like it, and not of the
 }
 
 test "a second's overhead on each batch doesn't count toward a call's cost" {
-  expect short_sizes([10, 20], fixed_ns: 1_000_000_000) == [(131_072, 131_072), (65_536, 131_072)]
+  expect short_sizes([10, 20], fixed_ns: overhead_ns + 1_000_000_000)
+    == [(131_072, 131_072), (65_536, 131_072)]
 }
