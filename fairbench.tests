@@ -1,4 +1,4 @@
-import ./tests/helpers { drive, is_measured }
+import ./tests/helpers { drive, is_measured, is_short, with_pause }
 
 const brief = Options { blocks: 3, min_batch_ns: 3000 }
 
@@ -198,9 +198,6 @@ fn with_measured_work(overhead: Int, work: fn(Batch, Place) -> Int) -> Compariso
   comparison
 }
 
-// In that comparison, calibration settles on 8192 calls, and four times as many.
-fn is_short(batch: Batch) -> Bool { batch.calls < 4 * 8192 }
-
 test "a candidate whose work vanishes after calibration is named, and doesn't win" {
   expect with_measured_work(each(25, 0, 1_000_000), (_, _) => 0).report() fails :unmeasurable("b")
 }
@@ -297,27 +294,12 @@ test "a stall that outweighs all the work leaves the report inconclusive" {
   expect found.verdict() == :inconclusive
 }
 
-// A call takes 1,000 ns for a, and 100 ns for b. The machine pauses once, in b's first measured
-// batch of that length.
-fn with_pause(length: schedule.Length, pause_ns: Int) -> Comparison {
-  var comparison = Comparison.new(["a", "b"], resolution_ns: 100), has_paused = false
-  _ = drive(edit comparison, batch => {
-    elapsed_ns = 25 + [1000, 100][batch.candidate] * batch.calls
-    if has_paused or batch.candidate != 1 or batch.place is none { return elapsed_ns }
-    has_paused = is_short(batch) == (length is :short)
-    if has_paused { elapsed_ns + pause_ns } else { elapsed_ns }
-  })
-
-  expect comparison.completed_rounds() == comparison.planned_rounds
-  comparison
-}
-
 test "a pause that swamps a winner's cost isn't blamed on its code" {
   comparison = with_pause(:short, 500_000_000)
-  expect comparison.report() fails :disturbed("b")
+  expect comparison.report() fails :disturbed("new")
   expect comparison.report() fails error
     and "{error}"
-      == `the timing of "b" was swamped by a pause, other noise or its own rare slow calls. Run the comparison again, and if this comes back, raise Options.blocks or Options.min_batch_ns`
+      == `the timing of "new" was swamped by a pause, other noise or its own rare slow calls. Run the comparison again, and if this comes back, raise Options.blocks or Options.min_batch_ns`
 }
 
 test "the same pause in a long batch leaves a report with no winner" {

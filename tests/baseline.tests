@@ -1,7 +1,7 @@
 // Checks candidates against a baseline, as a caller would.
 
 import fairbench { Batch, Check, Comparison, Confidence, Margin, Options, Report }
-import ./helpers { drive, old_and_new, overhead_ns, tick }
+import ./helpers { alternating_time, drive, is_short, old_and_new, overhead_ns, tick, with_pause }
 
 const against_old = Options { baseline: "old" }
 
@@ -155,17 +155,9 @@ test "a range near the upper limit is printed with enough digits to show its sid
   expect line_for_new(report) == line
 }
 
-// A call takes 100 ns, except that new's measured calls take turns between two costs, by block.
 fn alternating(even_ns: Int, odd_ns: Int, margin: Margin, blocks: Size = 30) -> Report {
   var comparison = Comparison.new(old_and_new, tick, Options { ..against_old, margin, blocks })
-  _ = drive(edit comparison, batch => {
-    if batch.candidate == 1 and batch.place is some(place) {
-      return overhead_ns + [even_ns, odd_ns][place.block % 2] * batch.calls
-    }
-
-    overhead_ns + 100 * batch.calls
-  })
-
+  _ = drive(edit comparison, batch => alternating_time(batch, even_ns, odd_ns))
   comparison.report()
 }
 
@@ -203,8 +195,7 @@ fn with_gaps(gaps_ns: [Int]) -> Report {
   var comparison = Comparison.new(old_and_new, tick, Options { ..against_old, margin: 0.6 })
   _ = drive(edit comparison, batch => {
     place = batch.place else return overhead_ns + 100 * batch.calls
-    is_long = batch.calls >= 4 * 8192
-    50_000 + 2000 * Int(place.position == 0) + gaps_ns[batch.candidate] * Int(is_long)
+    50_000 + 2000 * Int(place.position == 0) + gaps_ns[batch.candidate] * Int(not is_short(batch))
   })
 
   comparison.report()
@@ -229,14 +220,6 @@ test "an untimed cost's range is printed as a timed one's is" {
 }
 
 test "an untimed winner still gets no report, whichever candidate is the baseline" {
-  var comparison = Comparison.new(old_and_new, tick, Options { baseline: each(old_and_new) })
-  var has_paused = false
-  _ = drive(edit comparison, batch => {
-    pauses =
-      not has_paused and batch.candidate == 1 and batch.place is not none and batch.calls < 4 * 8192
-    has_paused = has_paused or pauses
-    overhead_ns + [1000, 100][batch.candidate] * batch.calls + 500_000_000 * Int(pauses)
-  })
-
+  comparison = with_pause(:short, 500_000_000, Options { baseline: each(old_and_new) })
   expect comparison.report() fails :disturbed("new")
 }

@@ -4,7 +4,7 @@ import fairbench { Batch, BlockCount, Comparison, Options }
 import random
 import sim
 import tasks
-import ./helpers { calibrate, drive, ms, old_and_new, run_until, tick }
+import ./helpers { alternating_time, calibrate, drive, ms, old_and_new, run_until, tick }
 
 // Calibration takes 20 batches at these costs.
 fn slow_time(batch: Batch) -> Int { [100, 150][batch.candidate] * ms * batch.calls }
@@ -36,21 +36,15 @@ test "the blocks can be raised and then lowered" {
   expect comparison.planned_rounds == 84 and comparison.block_forecast_ns == 108_000_000_000
 }
 
-fn alternating_time(batch: Batch) -> Int {
-  if batch.candidate == 1 and batch.place is some(place) {
-    return 25 + [104, 106][place.block % 2] * batch.calls
-  }
-
-  25 + 100 * batch.calls
-}
+fn near_the_margin(batch: Batch) -> Int { alternating_time(batch, 104, 106) }
 
 // Calibration takes 72 batches.
 test "the report and its suggestion go by the new number" {
   changed_after = each(0, 10, 72)
   var comparison = Comparison.new(old_and_new, tick, Options { baseline: "old", blocks: 100 })
-  _ = run_until(edit comparison, batch => batch.number == changed_after, alternating_time)
+  _ = run_until(edit comparison, batch => batch.number == changed_after, near_the_margin)
   comparison.set_blocks(30)
-  _ = drive(edit comparison, alternating_time)
+  _ = drive(edit comparison, near_the_margin)
   expect "{comparison.report()}".contains("new against old: 1.050 (1.046 to 1.054), undecided\n")
   expect comparison.report().check?.suggested_blocks == 60
 }

@@ -1,6 +1,7 @@
 // What the tests of whole comparisons share, including the loop that runs them.
 
-import fairbench { Batch, Comparison }
+import fairbench { Batch, Comparison, Options }
+import ../plan/schedule { Length }
 
 pub const tick = 100
 pub const overhead_ns = 25
@@ -56,4 +57,31 @@ pub fn is_measured(batch: Batch) -> Bool { batch.place is not none }
 
 pub fn rounded_ns(ns: F64) -> Int {
   ns.round().to_int() else panic("the simulated time is finite")
+}
+
+// With the default options, calls of 100 ns settle on 8192 of them, and four times as many.
+pub fn is_short(batch: Batch) -> Bool { batch.calls < 4 * 8192 }
+
+// A call takes 100 ns, except that new's measured calls take turns between two costs, by block.
+pub fn alternating_time(batch: Batch, even_ns: Int, odd_ns: Int) -> Int {
+  if batch.candidate == 1 and batch.place is some(place) {
+    return overhead_ns + [even_ns, odd_ns][place.block % 2] * batch.calls
+  }
+
+  overhead_ns + 100 * batch.calls
+}
+
+// A call takes 1,000 ns for old, and 100 ns for new. The machine pauses once, in new's first
+// measured batch of that length.
+pub fn with_pause(length: Length, pause_ns: Int, options: Options = Options {}) -> Comparison {
+  var comparison = Comparison.new(old_and_new, tick, options), has_paused = false
+  _ = drive(edit comparison, batch => {
+    elapsed_ns = overhead_ns + [1000, 100][batch.candidate] * batch.calls
+    if has_paused or batch.candidate != 1 or batch.place is none { return elapsed_ns }
+    has_paused = is_short(batch) == (length is :short)
+    if has_paused { elapsed_ns + pause_ns } else { elapsed_ns }
+  })
+
+  expect comparison.completed_rounds() == comparison.planned_rounds
+  comparison
 }
