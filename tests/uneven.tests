@@ -1,11 +1,9 @@
 // Compares candidates whose calls don't all cost the same, such as a writer that flushes now and
 // then. The cost to be found is the mean.
 
-import fairbench { CallLimit, Comparison, Options, Report, ReportError }
+import fairbench { Batch, CallLimit, Comparison, Options, Report, ReportError }
 import random
-
-const tick = 100
-const overhead_ns = 25
+import ./helpers { drive, overhead_ns, rounded_ns, tick }
 
 // Every call takes `call_ns`, and every `period`th one flushes too.
 data Writer { call_ns: Int, flush_ns: Int, period: Int, calls_made: Int = 0 }
@@ -18,28 +16,42 @@ fn Writer.time(edit self, calls: Int) -> Int {
   calls * @call_ns + flushes * @flush_ns
 }
 
-// The writer is candidate 0. Each call of the others takes exactly its mean. Returns the comparison
-// at its end, and how many batches it asked for.
-fn run_with_equals(take writer: Writer, count: Size, options: Options) -> (Comparison, Int) {
+// The writer is candidate 0, of `count`, and each call of the others takes `rival_ns`. Returns the
+// comparison at its end, and the batches that it asked for.
+fn run_against(
+  rival_ns: F64,
+  take writer: Writer,
+  options: Options,
+  count: Size = 2,
+) -> (Comparison, List<Batch>) {
   names: List<Text> = ["writer", "rival", "another"]
-  var comparison = Comparison.new(copy names[..count], tick, options), batches = 0
-  while comparison.next() is some(batch) {
-    work_ns = if batch.candidate == 0 {
-      writer.time(batch.calls)
-    } else {
-      batch.calls * writer.call_ns + batch.calls * writer.flush_ns / writer.period
-    }
-
-    comparison.record(batch, overhead_ns + work_ns)
-    batches += 1
-  }
+  var comparison = Comparison.new(copy names[..count], tick, options)
+  batches = drive(edit comparison, batch => {
+    if batch.candidate == 0 { return overhead_ns + writer.time(batch.calls) }
+    overhead_ns + rounded_ns(rival_ns * F64(batch.calls))
+  })
 
   (comparison, batches)
 }
 
-fn against_its_equals(take writer: Writer, count: Size, options: Options) -> Report {
-  run_with_equals(writer, count, options).0.report()
+fn against_its_equals(writer: Writer, count: Size, options: Options) -> Report {
+  run_against(writer.mean_ns(), writer, options, count).0.report()
 }
+
+// Returns none if there's no report.
+fn report_against(rival_ns: F64, writer: Writer, options: Options) -> Report? {
+  (comparison, _) = run_against(rival_ns, writer, options)
+  comparison.report() catch _ { none }
+}
+
+// The reports that came of the first `seeds` seeds.
+fn reports_against(rival_ns: F64, writer: Writer, options: Options, seeds: Size) -> List<Report> {
+  List.filled_by(seeds, seed => seed).filter_map(seed => {
+    report_against(rival_ns, writer, Options { ..options, seed })
+  })
+}
+
+fn winners(reports: [Report]) -> Int { reports.count(report => report.verdict() is :winner(_)) }
 
 test "a writer that flushes every tenth call doesn't lose to its equal" {
   report =
@@ -81,7 +93,7 @@ test "the ranges hold when a long batch is as large as the limit allows" {
   (max_calls, period) = each((8, 10), (16, 20))
   writer = Writer { call_ns: 800_000 / max_calls, flush_ns: 5_000_000, period }
   reports = List.filled_by(runs, seed => against_its_equals(writer, 2, Options { seed, max_calls }))
-  expect reports.count(report => report.verdict() is :winner(_)) <= allowed_misses
+  expect winners(reports) <= allowed_misses
 }
 
 // Its calls take 1 ms, and every fifth one flushes for 5 ms more.
@@ -95,7 +107,7 @@ test "a writer seldom loses to its equal under the least limit that's allowed" {
     against_its_equals(slow_writer(first_flush: 3), 2, Options { seed, max_calls })
   })
 
-  expect reports.count(report => report.verdict() is :winner(_)) <= 12
+  expect winners(reports) <= 12
 }
 
 // Calibration reads 6 ms for one call and 4 ms for four, five times over.
@@ -103,8 +115,8 @@ test "a writer that a small limit can't time is told that it may be too uneven" 
   writer = slow_writer(first_flush: 1)
   expect against_its_equals(writer, 2, Options { max_calls: 16 }).verdict() == :inconclusive
 
-  (comparison, batches) = run_with_equals(writer, 2, Options { max_calls: 5 })
-  expect batches == 10
+  (comparison, batches) = run_against(writer.mean_ns(), writer, Options { max_calls: 5 })
+  expect batches.size == 10
   expect comparison.report() fails :unmeasurable("writer")
   expect comparison.report() fails error
     and "{error}"
@@ -117,7 +129,7 @@ test "a writer that a small limit can't time is told to raise it, which gets it 
     for period in 2..=25 {
       for calls_made in 0..period {
         writer = Writer { call_ns: 1_000_000, flush_ns: 5_000_000, period, calls_made }
-        (comparison, _) = run_with_equals(writer, 2, Options { max_calls })
+        (comparison, _) = run_against(writer.mean_ns(), writer, Options { max_calls })
         _ = comparison.report() catch error {
           expect error == :unmeasurable("writer")
           expect "{error}".contains("too uneven") and "{error}".contains("Raise that limit")
@@ -139,7 +151,7 @@ test "a candidate whose calls are slow at random seldom gets no report" {
   refusals = List.filled_by(1000, seed => seed).count(seed => {
     var comparison = Comparison.new(["cached", "steady"], tick, Options { seed })
     var rng = random.new(-1 - seed)
-    while comparison.next() is some(batch) {
+    _ = drive(edit comparison, batch => {
       var elapsed_ns = fixed_ns
       for _ in 0..batch.calls {
         elapsed_ns += if batch.candidate == 1 {
@@ -151,8 +163,8 @@ test "a candidate whose calls are slow at random seldom gets no report" {
         }
       }
 
-      comparison.record(batch, elapsed_ns)
-    }
+      elapsed_ns
+    })
 
     _ = comparison.report() catch :unmeasurable(_) { return true }
     false
@@ -161,46 +173,17 @@ test "a candidate whose calls are slow at random seldom gets no report" {
   expect refusals <= 30
 }
 
-// Each of old's calls takes `old_ns`, and new is the writer. Returns none if there's no report.
-fn against_old(old_ns: F64, take writer: Writer, options: Options) -> Report? {
-  run_against_old(old_ns, writer, options).report() catch _ { none }
-}
-
-fn run_against_old(old_ns: F64, take writer: Writer, options: Options) -> Comparison {
-  var comparison = Comparison.new(["old", "new"], tick, options)
-  while comparison.next() is some(batch) {
-    work_ns = if batch.candidate == 1 {
-      writer.time(batch.calls)
-    } else {
-      (old_ns * F64(batch.calls)).round().to_int() else panic("the simulated time is finite")
-    }
-
-    comparison.record(batch, overhead_ns + work_ns)
-  }
-
-  comparison
-}
-
-// The reports that came of the first `seeds` seeds.
-fn reports_against(old_ns: F64, writer: Writer, options: Options, seeds: Size) -> List<Report> {
-  List
-    .filled_by(seeds, seed => seed)
-    .filter_map(seed => { against_old(old_ns, writer, Options { ..options, seed }) })
-}
-
-fn winners(reports: [Report]) -> Int { reports.count(report => report.verdict() is :winner(_)) }
-
 // Its short batches have 1,024 calls, and its mean is 1,500 ns.
 const large_writer = Writer { call_ns: 1000, flush_ns: 5_632_000, period: 11_264 }
 
 test "a writer in large batches seldom gets a winner against its equal" {
-  reports = reports_against(1500.0, large_writer, Options { baseline: "old" }, 1000)
+  reports = reports_against(1500.0, large_writer, Options { baseline: "rival" }, 1000)
   expect reports.size == 1000 and winners(reports) <= 120
 }
 
 test "a writer in large batches that's 7% slower seldom passes a 5% check" {
   writer = Writer { ..large_writer, calls_made: large_writer.period - 8192 }
-  reports = reports_against(1400.0, writer, Options { baseline: "old" }, 1000)
+  reports = reports_against(1400.0, writer, Options { baseline: "rival" }, 1000)
   expect reports.size == 1000 and reports.count(report => report.check?.outcome == :passed) <= 50
 }
 
@@ -238,15 +221,14 @@ const rare_writer = Writer { call_ns: 1000, flush_ns: 200_000_000, period: 200_0
 
 test "a writer that's swamped by its own rare flush is told what helps" {
   errors = List.filled_by(100, seed => seed).filter_map(seed => {
-    _ = run_against_old(10_000.0, rare_writer, Options { seed }).report() catch error {
-      return "{error}"
-    }
+    (comparison, _) = run_against(10_000.0, rare_writer, Options { seed })
+    _ = comparison.report() catch error { return "{error}" }
 
     none
   })
 
   expect Set.of(errors).keys() == [
-    `the timing of "new" was swamped by a pause, other noise or its own rare slow calls. Run the comparison again, and if this comes back, raise Options.blocks or Options.min_batch_ns`,
+    `the timing of "writer" was swamped by a pause, other noise or its own rare slow calls. Run the comparison again, and if this comes back, raise Options.blocks or Options.min_batch_ns`,
   ]
   options = each(Options { blocks: 120 }, Options { min_batch_ns: 20_000_000 })
   expect reports_against(10_000.0, rare_writer, options, 100).size >= 95
@@ -259,7 +241,8 @@ test "whatever its period, a disturbed writer is told to raise options that get 
   for period in 40_000..=400_000 by 40_000 {
     writer = Writer { call_ns: 1000, flush_ns: 1000 * period, period }
     for seed in 0..100 {
-      _ = run_against_old(10_000.0, writer, Options { seed }).report() catch :disturbed(name) {
+      (comparison, _) = run_against(10_000.0, writer, Options { seed })
+      _ = comparison.report() catch :disturbed(name) {
         advice = "{ReportError.disturbed(name)}"
         expect advice.contains("raise Options.blocks or Options.min_batch_ns")
         refusals += 1
@@ -267,7 +250,7 @@ test "whatever its period, a disturbed writer is told to raise options that get 
           Options { seed, blocks: 300 },
           Options { seed, min_batch_ns: 50_000_000 },
         ] {
-          cures[i] += Int(against_old(10_000.0, writer, raised) is not none)
+          cures[i] += Int(report_against(10_000.0, writer, raised) is not none)
         }
       }
     }
