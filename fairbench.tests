@@ -1,4 +1,4 @@
-import ./tests/helpers { drive, is_measured, is_short, with_pause }
+import ./tests/helpers { drive, is_measured, is_short, old_and_new, with_pause }
 
 const brief = Options { blocks: 3, min_batch_ns: 3000 }
 
@@ -73,6 +73,25 @@ test "only a sound reading of the requested batch is taken, and only once" {
   }
 
   expect comparison.report().costs_ns.map(cost => cost.value) == [10.0, 10.0]
+}
+
+test "a negative reading of a batch that wasn't asked for is refused as unexpected" {
+  var comparison = Comparison.new(old_and_new, resolution_ns: 100)
+  batch = comparison.next() else panic("it has only just started")
+  expect comparison.record(Batch { ..batch, number: 1 }, -1) fails :unexpected_batch
+  expect comparison.next() == batch
+}
+
+test "a comparison that ended in calibration takes no more readings" {
+  var comparison = Comparison.new(old_and_new, resolution_ns: 100)
+  batches = drive(edit comparison, _ => 0)
+  expect batches.size == 86
+  expect comparison.completed_rounds() == 0 and comparison.planned_rounds == 120
+
+  last = batches[85]
+  expect comparison.record(last, 0) fails :unexpected_batch
+  expect comparison.record(Batch { ..last, number: last.number + 1 }, 0) fails :unexpected_batch
+  expect comparison.report() fails :unmeasurable("old")
 }
 
 test "every planned round is run before there's a report, whoever is ahead" {

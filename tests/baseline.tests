@@ -1,7 +1,9 @@
 // Checks candidates against a baseline, as a caller would.
 
 import fairbench { Batch, Check, Comparison, Confidence, Margin, Options, Report }
-import ./helpers { alternating_time, drive, is_short, old_and_new, overhead_ns, tick, with_pause }
+import ./helpers {
+  alternating_time, drive, is_short, ms, old_and_new, overhead_ns, tick, with_pause,
+}
 
 const against_old = Options { baseline: "old" }
 
@@ -155,6 +157,14 @@ test "a range near the upper limit is printed with enough digits to show its sid
   expect line_for_new(report) == line
 }
 
+test "a name that isn't ASCII is printed as it is, and the margin with two decimals" {
+  (report, _) = with_costs(["old", "größe"], [100, 103], Options { ..against_old, margin: 0.0333 })
+  expect "{report}".lines().last_items(2) == [
+    "größe against old: 1.030 (1.030 to 1.030), equivalent",
+    "Check against old, margin 3.33%: passed",
+  ]
+}
+
 fn alternating(even_ns: Int, odd_ns: Int, margin: Margin, blocks: Size = 30) -> Report {
   var comparison = Comparison.new(old_and_new, tick, Options { ..against_old, margin, blocks })
   _ = drive(edit comparison, batch => alternating_time(batch, even_ns, odd_ns))
@@ -187,6 +197,25 @@ test "a narrow range around the upper limit is given twice the blocks" {
   report = alternating(104, 106, margin: 0.05)
   expect check_of(report).outcome == :undecided and check_of(report).suggested_blocks == 60
   expect line_for_new(report) == "1.050 (1.046 to 1.054), undecided"
+}
+
+// Both candidates take 1,100 ns a call in calibration, and an eighth of that afterward. Each
+// reading is rounded down to a tick of 1 ms.
+fn after_speed_up(blocks: Size) -> Report {
+  var comparison = Comparison.new(old_and_new, ms, Options { ..against_old, blocks })
+  _ = drive(edit comparison, batch => {
+    speed_up = if batch.place is none { 1 } else { 8 }
+    1100 * batch.calls / speed_up / ms * ms
+  })
+
+  comparison.report()
+}
+
+test "on a coarse clock after a large speed-up, the suggested blocks don't narrow the range" {
+  (blocks, suggested) = each((30, 277), (277, 2553))
+  report = after_speed_up(blocks)
+  expect line_for_new(report) == "1.000 (0.929 to 1.077), undecided"
+  expect "{report}".ends_with("Try one new comparison with {suggested} blocks")
 }
 
 // After calibration, a batch takes 50,000 ns, and 2,000 more if it's first in its round. A long one

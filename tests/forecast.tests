@@ -3,7 +3,9 @@
 
 import fairbench { Comparison, Options }
 import random
-import ./helpers { calibrate, drive, is_measured, ms, old_and_new, readings_until, tick }
+import ./helpers {
+  calibrate, drive, is_measured, ms, old_and_new, overhead_ns, readings_until, tick,
+}
 
 test "the reading that ends calibration brings the forecast" {
   var comparison = Comparison.new(old_and_new, tick)
@@ -109,16 +111,35 @@ test "the forecast agrees with each candidate's last ten readings, and its measu
 
 // The last pair's overhead is most of every batch, and doesn't grow when the batches do.
 test "the mean block takes from 0.8 to 1.1 of the forecast" {
-  (costs, overhead_ns) = each(([100, 350], 25), ([200_000, 1000 * ms], 25), ([10, 20], 1000 * ms))
+  (costs, fixed_ns) = each(([100, 350], 25), ([200_000, 1000 * ms], 25), ([10, 20], 1000 * ms))
   options = Options { seed: each(0..20), max_calls: each(1 << 40, 1 << 19) }
   var comparison = Comparison.new(old_and_new, tick, options), total_ns = 0
-  _ = calibrate(edit comparison, batch => overhead_ns + costs[batch.candidate] * batch.calls)
+  _ = calibrate(edit comparison, batch => fixed_ns + costs[batch.candidate] * batch.calls)
   _ = drive(edit comparison, batch => {
-    elapsed_ns = overhead_ns + costs[batch.candidate] * batch.calls
+    elapsed_ns = fixed_ns + costs[batch.candidate] * batch.calls
     total_ns += elapsed_ns
     elapsed_ns
   })
 
   forecast_ns = comparison.block_forecast_ns else panic("both are calibrated")
   expect 0.8 <= F64(total_ns) / 30.0 / F64(forecast_ns) <= 1.1
+}
+
+test "the forecast counts the calls that sharing adds" {
+  var comparison = Comparison.new(old_and_new, tick)
+  _ = calibrate(edit comparison, batch => overhead_ns + [100, 350][batch.candidate] * batch.calls)
+  expect comparison.block_forecast_ns == 58_980_840
+}
+
+test "the forecast counts the calls that a limit takes away" {
+  var comparison = Comparison.new(old_and_new, tick, Options { max_calls: 40_000 })
+  calibration = calibrate(edit comparison, batch => overhead_ns + 100 * batch.calls)
+  for candidate in 0..2 {
+    own = calibration.filter(batch => batch.candidate == candidate)
+    expect own.last_items(2).map(batch => batch.calls) == [8192, 32_768]
+  }
+
+  calls = drive(edit comparison, batch => overhead_ns + 100 * batch.calls).map(batch => batch.calls)
+  expect calls.min() == 75 and calls.max() == 39_789
+  expect comparison.block_forecast_ns == 16_005_440
 }

@@ -41,6 +41,26 @@ test "pushing onto an array ends in a report or in :unmeasurable, without huge b
   expect not is_unmeasurable(comparison) or room != 16
 }
 
+fn with_room_for_ten(options: Options) -> (Comparison, List<Batch>) {
+  var comparison = Comparison.new(old_and_new, tick, options), arrays = [Array { room: 10 }; 2]
+  batches = drive(edit comparison, batch => overhead_ns + arrays[batch.candidate].time(batch.calls))
+  (comparison, batches)
+}
+
+test "an array with room for ten ends the comparison at its sixth overrun" {
+  (comparison, batches) = with_room_for_ten(Options {})
+  expect batches.size == 48 and batches.all(batch => batch.candidate == 0)
+  expect batches[47].calls == 1 << 25
+  expect comparison.block_forecast_ns is none
+  expect comparison.report() fails :unmeasurable("old")
+}
+
+test "that last trial is no overrun if it's at the largest sizes" {
+  (comparison, batches) = with_room_for_ten(Options { max_calls: 1 << 25 })
+  expect batches.count(batch => batch.place is none) == 144
+  expect comparison.report().verdict() == :inconclusive
+}
+
 type Room = Int where 1 <= it <= 10_000
 type Cost = Int where 1 <= it <= 1000
 type Growth = Int where 125 <= it <= 800

@@ -2,7 +2,7 @@
 // one cost, so they can only be compared at the same sizes.
 
 import fairbench { Batch, Comparison, Options }
-import ./helpers { drive, old_and_new, overhead_ns, readings_of, tick }
+import ./helpers { drive, ms, old_and_new, overhead_ns, readings_of, tick }
 
 // The time of a batch whose i-th call takes i ns.
 fn filling_ns(calls: Int) -> Int { calls * (calls + 1) / 2 }
@@ -109,14 +109,18 @@ test "like candidates run the same batches, and get their true ratio, whatever t
   }
 }
 
-// Returns the short size that each candidate calibrated to, and the one that it was measured at.
+// Returns the short size that a candidate calibrated to, and the one that it was measured at.
+fn short_sizes_in(readings: [(Batch, Int)], candidate: Size) -> (Int, Int) {
+  calls = measured_calls(readings, candidate).sorted()
+  (settled(readings, candidate).short, (calls[calls.size / 2] - calls[0]) / 3)
+}
+
 fn short_sizes(costs: [Int], fixed_ns: Int = overhead_ns) -> List<(Int, Int)> {
   var comparison = Comparison.new(List.filled_by(costs.size, i => "{i}"), tick)
   readings = readings_of(edit comparison, batch => fixed_ns + costs[batch.candidate] * batch.calls)
   List.filled_by(costs.size, candidate => {
     expect comparison.report().costs_ns[candidate].value == F64(costs[candidate])
-    calls = measured_calls(readings, candidate).sorted()
-    (settled(readings, candidate).short, (calls[calls.size / 2] - calls[0]) / 3)
+    short_sizes_in(readings, candidate)
   })
 }
 
@@ -153,4 +157,16 @@ test "a candidate only takes the sizes of those that are like it, and not of the
 test "a second's overhead on each batch doesn't count toward a call's cost" {
   expect short_sizes([10, 20], fixed_ns: overhead_ns + 1_000_000_000)
     == [(131_072, 131_072), (65_536, 131_072)]
+}
+
+// Without that overhead, these two share their sizes.
+test "an overhead counts in the time per call that decides whether candidates are alike" {
+  var comparison = Comparison.new(old_and_new, tick)
+  readings = readings_of(edit comparison, batch => {
+    overhead_ns + [100 * batch.calls, ms + 350 * batch.calls][batch.candidate]
+  })
+
+  expect short_sizes_in(readings, 0) == (8192, 8192) and short_sizes_in(readings, 1) == (2048, 2048)
+  expect comparison.block_forecast_ns == 29_374_440
+  expect "{comparison.report()}".contains("\nnew / old: 3.500 (3.499 to 3.501), old is faster\n")
 }
