@@ -22,6 +22,7 @@ import ./plan/schedule
 import ./plan/sharing
 import ./stats/check
 import ./stats/estimate
+import ./stats/judging
 import ./stats/report
 
 pub type Check = check.Check
@@ -472,7 +473,7 @@ pub fn Comparison.report(self) -> Report fails ReportError {
     if report.analyze(@names, measured, @options.confidence) returns found {
       succeeds
         == (not measured.too_brief.has(true) and every candidate in 0..@names.size {
-          not is_untimed_winner(found, measured, candidate)
+          not judging.is_untimed_winner(found, measured, candidate)
         })
     }
   } else {
@@ -487,7 +488,8 @@ pub fn Comparison.report(self) -> Report fails ReportError {
     if report.analyze(@names, measured, @options.confidence) returns found {
       any candidate, own_name in @names {
         own_name == name
-          and (measured.too_brief[candidate] or is_untimed_winner(found, measured, candidate))
+          and (measured.too_brief[candidate]
+            or judging.is_untimed_winner(found, measured, candidate))
       }
     }
   }
@@ -497,7 +499,7 @@ pub fn Comparison.report(self) -> Report fails ReportError {
     any candidate, own_name in @names {
       own_name == name
         and (measured.too_brief[candidate]
-          or 4 * measured.working_blocks[candidate] <= 3 * @options.blocks)
+          or 4 * measured.blocks_showing_work[candidate] <= 3 * @options.blocks)
     }
   }
 
@@ -506,10 +508,12 @@ pub fn Comparison.report(self) -> Report fails ReportError {
     if report.analyze(@names, measured, @options.confidence) returns found {
       not measured.too_brief.has(true)
         and (any candidate, own_name in @names {
-          own_name == name and is_untimed_winner(found, measured, candidate)
+          own_name == name and judging.is_untimed_winner(found, measured, candidate)
         })
         and every candidate in 0..@names.size {
-          if is_untimed_winner(found, measured, candidate) { showed_its_work(measured, candidate) }
+          if judging.is_untimed_winner(found, measured, candidate) {
+            judging.run_shows_work_spec(measured, candidate)
+          }
         }
     }
   }
@@ -544,7 +548,8 @@ pub fn Comparison.report(self) -> Report fails ReportError {
         check.fits(
           own,
           result.ratio(candidate, checked.baseline),
-          is_timed(result, measured, candidate) and is_timed(result, measured, checked.baseline),
+          judging.is_timed_spec(result, measured, candidate)
+            and judging.is_timed_spec(result, measured, checked.baseline),
           @options.margin,
         )
       }
@@ -555,7 +560,7 @@ pub fn Comparison.report(self) -> Report fails ReportError {
   // allows.
   claim if succeeds and result.check is some(checked) and @stage is :measuring(measured) {
     (checked.outcome is :passed) == every candidate in 0..@names.size {
-      is_timed(result, measured, candidate)
+      judging.is_timed_spec(result, measured, candidate)
         and (candidate == checked.baseline
           or result.ratio(candidate, checked.baseline).high <= 1.0 + @options.margin)
     }
@@ -578,91 +583,23 @@ pub fn Comparison.report(self) -> Report fails ReportError {
       and result.check?.suggested_blocks is some(suggested)
       and @stage is :measuring(measured) {
     2 * @options.blocks <= suggested <= 100_000
-      and every candidate in 0..@names.size { is_timed(result, measured, candidate) }
+      and every candidate in 0..@names.size { judging.is_timed_spec(result, measured, candidate) }
   }
 
   match @stage {
     :measuring(measured) if measured.is_finished() => {
-      if measured.too_brief.find(true) is some(candidate) { fail :unmeasurable(@names[candidate]) }
-      found = report.analyze(@names, measured, @options.confidence)
-      flaws = List.filled_by(@names.size, candidate => flaw_in_win(found, measured, candidate))
+      found = judging.timed_report(@names, measured, @options.confidence) catch refusal {
+        match refusal.flaw {
+          :unmeasurable => fail :unmeasurable(@names[refusal.candidate])
+          :disturbed => fail :disturbed(@names[refusal.candidate])
+        }
+      }
 
-      // Running again won't cure an unmeasurable candidate, so it's named first.
-      if flaws.find(:unmeasurable) is some(named) { fail :unmeasurable(@names[named]) }
-      if flaws.find(:disturbed) is some(named) { fail :disturbed(@names[named]) }
       baseline = @baseline else return found
-      timed = List.filled_by(@names.size, candidate => has_timed_cost(found, measured, candidate))
+      timed = List.filled_by(@names.size, candidate => judging.is_timed(found, measured, candidate))
       report.with_check(found, timed, baseline, @options.margin, @options.blocks)
     }
     :calibrating(_) | :measuring(_) => fail :unfinished
     :unmeasurable(name) => fail :unmeasurable(name)
-  }
-}
-
-type Flaw = unmeasurable | disturbed
-
-// Says what's wrong, if the candidate beats another with a cost that's too small for the clock, or
-// only noise. That's how work that has vanished looks, if a noisy overhead keeps its batches from
-// reading alike. But if its work showed steadily, then a pause or a rare slow call has swamped it.
-fn flaw_in_win(found: Report, measured: Measurement, candidate: Size) -> Flaw? {
-  proved require found.names.size == measured.plan.sizes.size and candidate < found.names.size
-
-  claim (result is not none) == is_untimed_winner(found, measured, candidate)
-  claim if result is some(flaw) { (flaw is :disturbed) == showed_its_work(measured, candidate) }
-  claim if result is none and measured.plan.resolution_ns >= 1 {
-    if wins_a_pair(found, candidate) { found.costs_ns[candidate].value > 0.0 }
-  }
-
-  if has_timed_cost(found, measured, candidate) { return none }
-  for other in 0..found.names.size {
-    if found.verdict_between(candidate, other) == :winner(candidate)
-        or found.verdict_between(other, candidate) == :winner(candidate) {
-      return if is_steady(measured, candidate) { :disturbed } else { :unmeasurable }
-    }
-  }
-
-  none
-}
-
-// Whether the candidate's cost is neither too small for the clock nor only noise.
-fn has_timed_cost(found: Report, measured: Measurement, candidate: Size) -> Bool {
-  proved require found.names.size == measured.plan.sizes.size and candidate < found.names.size
-
-  claim result == is_timed(found, measured, candidate)
-
-  // Stalls can stretch a sound cost's range down to 0, but they seldom hide a block's work.
-  cost = found.costs_ns[candidate]
-  cost.value >= measured.plan.least_cost_ns(candidate)
-    and (cost.low > 0.0 or is_steady(measured, candidate))
-}
-
-fn is_steady(measured: Measurement, candidate: Size) -> Bool {
-  proved require candidate < measured.plan.sizes.size
-
-  4 * measured.working_blocks[candidate] > 3 * measured.plan.blocks
-}
-
-spec fn is_untimed_winner(found: Report, measured: Measurement, candidate: Size) -> Bool {
-  wins_a_pair(found, candidate) and not is_timed(found, measured, candidate)
-}
-
-// Whether the candidate's work showed in over three quarters of the blocks.
-spec fn showed_its_work(measured: Measurement, candidate: Size) -> Bool {
-  measured.working_blocks.get(candidate) is some(count) and 4 * count > 3 * measured.plan.blocks
-}
-
-// Whether the candidate's cost puts its long batches ten ticks beyond its short ones, and isn't
-// only noise: its range excludes 0, or its work showed in over three quarters of the blocks.
-spec fn is_timed(found: Report, measured: Measurement, candidate: Size) -> Bool {
-  found.costs_ns.get(candidate) is some(cost)
-    and measured.plan.sizes.get(candidate) is some(sizes)
-    and cost.value >= 10.0 * F64(measured.plan.resolution_ns) / F64(sizes.long - sizes.short)
-    and (cost.low > 0.0 or showed_its_work(measured, candidate))
-}
-
-spec fn wins_a_pair(found: Report, candidate: Size) -> Bool {
-  candidate < found.names.size and any other in 0..found.names.size {
-    found.verdict_between(candidate, other) == :winner(candidate)
-      or found.verdict_between(other, candidate) == :winner(candidate)
   }
 }

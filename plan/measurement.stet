@@ -108,8 +108,8 @@ pub type Measurement {
   // For each candidate, whether its batches were too brief for the clock in any completed block.
   pub readonly too_brief: List<Bool>,
 
-  // For each candidate, in how many completed blocks its long batches plainly did more work.
-  pub readonly working_blocks: List<Int>,
+  // For each candidate, in how many completed blocks `Readings.block_shows_work` held.
+  pub readonly blocks_showing_work: List<Int>,
 
   // The rounds of the present block.
   rounds: List<Round>,
@@ -123,8 +123,8 @@ pub type Measurement {
     or @place == Place { block: @plan.blocks, round: 0, position: 0 }
   claim @costs.size == @place.block and every row in @costs { row.size == @plan.sizes.size }
   claim @pending.size == @plan.sizes.size and @too_brief.size == @plan.sizes.size
-  claim @working_blocks.size == @plan.sizes.size
-    and every count in @working_blocks { 0 <= count <= @place.block }
+  claim @blocks_showing_work.size == @plan.sizes.size
+    and every count in @blocks_showing_work { 0 <= count <= @place.block }
   claim is_tallied(@pending, @rounds, @place.round, @place.position)
 
 pub fn Measurement.new(take plan: Plan) -> Measurement {
@@ -132,14 +132,14 @@ pub fn Measurement.new(take plan: Plan) -> Measurement {
 
   rounds = schedule.block(plan.sizes.size, plan.seed, 0)
   too_brief = List.filled(plan.sizes.size, false)
-  working_blocks = List.filled(plan.sizes.size, 0)
+  blocks_showing_work = List.filled(plan.sizes.size, 0)
   pending = List.filled(plan.sizes.size, Readings {})
   Measurement {
     plan,
     place: Place { block: 0, round: 0, position: 0 },
     costs: [],
     too_brief,
-    working_blocks,
+    blocks_showing_work,
     rounds,
     pending,
   }
@@ -187,15 +187,15 @@ pub fn Measurement.record(edit self, elapsed_ns: Nanoseconds) {
     if (old self).due(candidate, elapsed_ns) returns own {
       @too_brief[candidate]
         == ((old @too_brief)[candidate]
-          or (@place.block != old @place.block and not own.spans_ten_ticks(@plan.resolution_ns)))
+          or (@place.block != old @place.block and not own.is_resolved_spec(@plan.resolution_ns)))
     }
   }
 
   // A block counts as a candidate's work exactly when its own readings show that.
   claim every candidate in 0..@plan.sizes.size {
     if (old self).due(candidate, elapsed_ns) returns own {
-      @working_blocks[candidate] - (old @working_blocks)[candidate]
-        == Int(@place.block != old @place.block and own.outlast_a_short_batch(@plan.resolution_ns))
+      @blocks_showing_work[candidate] - (old @blocks_showing_work)[candidate]
+        == Int(@place.block != old @place.block and own.block_shows_work_spec(@plan.resolution_ns))
     }
   }
 
@@ -225,8 +225,8 @@ pub fn Measurement.record(edit self, elapsed_ns: Nanoseconds) {
       @too_brief[i] or not @pending[i].is_resolved(@plan.resolution_ns)
     })
 
-    @working_blocks = List.filled_by(candidates, i => {
-      @working_blocks[i] + Int(@pending[i].shows_work(@plan.resolution_ns))
+    @blocks_showing_work = List.filled_by(candidates, i => {
+      @blocks_showing_work[i] + Int(@pending[i].block_shows_work(@plan.resolution_ns))
     })
 
     @place = Place { block: @place.block + 1, round: 0, position: 0 }

@@ -1,4 +1,6 @@
 // One candidate's readings in one block, and the cost per call that they show.
+//
+// A name that ends in `_spec` is what the claims hold the code of that name to.
 
 import ./calibration { Nanoseconds, Sizes }
 import ./schedule { Length }
@@ -42,7 +44,7 @@ fn Readings.excess_ns(self) -> i128 {
 // weren't is that they all read alike. It doesn't judge the fitted cost, since a stall in a short
 // batch can cancel that when the batches are long enough.
 pub fn Readings.is_resolved(self, resolution_ns: Nanoseconds) -> Bool {
-  claim result == @spans_ten_ticks(resolution_ns)
+  claim result == @is_resolved_spec(resolution_ns)
 
   least_ns = i128(resolution_ns) * min_measured_ticks
   fastest_long = @long.min() else return false
@@ -53,7 +55,7 @@ pub fn Readings.is_resolved(self, resolution_ns: Nanoseconds) -> Bool {
 }
 
 // Whether each long batch lasted ten ticks, and some two batches were ten ticks apart.
-pub spec fn Readings.spans_ten_ticks(self, tick: Int) -> Bool {
+pub spec fn Readings.is_resolved_spec(self, tick: Int) -> Bool {
   all = @short + @long
   @long.size >= 1 and (every long in @long { long >= 10 * tick }) and any slow in all {
     any fast in all { slow - fast >= 10 * tick }
@@ -62,8 +64,8 @@ pub spec fn Readings.spans_ten_ticks(self, tick: Int) -> Bool {
 
 // Whether the long batches plainly did more work. It compares the fastest of each size, since a
 // stall only adds time. Noise alone passes at most half the time.
-pub fn Readings.shows_work(self, resolution_ns: Nanoseconds) -> Bool {
-  claim result == @outlast_a_short_batch(resolution_ns)
+pub fn Readings.block_shows_work(self, resolution_ns: Nanoseconds) -> Bool {
+  claim result == @block_shows_work_spec(resolution_ns)
 
   fastest_long = @long.min() else return false
   fastest_short = @short.min() else return false
@@ -71,7 +73,7 @@ pub fn Readings.shows_work(self, resolution_ns: Nanoseconds) -> Bool {
 }
 
 // Whether there's a short batch that every long one outlasted by ten ticks.
-pub spec fn Readings.outlast_a_short_batch(self, tick: Int) -> Bool {
+pub spec fn Readings.block_shows_work_spec(self, tick: Int) -> Bool {
   @long.size >= 1 and any short in @short {
     every long in @long { long - short >= 10 * tick }
   }

@@ -12,11 +12,11 @@ test is_resolved {
   [], []                     => false
 }
 
-fn shows_work(take short: List<Nanoseconds>, take long: List<Nanoseconds>) -> Bool {
-  Readings { short, long }.shows_work(resolution_ns: 100)
+fn block_shows_work(take short: List<Nanoseconds>, take long: List<Nanoseconds>) -> Bool {
+  Readings { short, long }.block_shows_work(resolution_ns: 100)
 }
 
-test shows_work {
+test block_shows_work {
   [500, 500], [1500, 1500]    => true
   [500, 500], [1499, 9000]    => false
   [90_000, 500], [1500, 1500] => true
