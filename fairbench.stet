@@ -22,6 +22,7 @@ import ./plan/schedule
 import ./plan/sharing
 import ./stats/check
 import ./stats/estimate
+import ./stats/guarantees
 import ./stats/judging
 import ./stats/report
 
@@ -468,72 +469,24 @@ pub fn Comparison.completed_rounds(self) -> Int {
 // There's no report before the last planned round, since stopping as soon as one candidate looks
 // ahead would name false winners.
 pub fn Comparison.report(self) -> Report fails ReportError {
-  // It's refused only while rounds remain, or if the clock couldn't time a candidate.
+  claim if @stage is :unmeasurable(stopped) {
+    fails :unmeasurable(name) and name == stopped
+  } else {
+    (fails :unfinished) == (@completed_rounds() != @planned_rounds)
+  }
+
+  // After the last round, it's made from the measured rounds alone. It's refused only if the clock
+  // couldn't time a candidate, and the error names one that's at fault.
   claim if @stage is :measuring(measured) and @completed_rounds() == @planned_rounds {
     if report.analyze(@names, measured, @options.confidence) returns found {
-      succeeds
-        == (not measured.too_brief.has(true) and every candidate in 0..@names.size {
-          not judging.is_untimed_winner(found, measured, candidate)
-        })
-    }
-  } else {
-    fails
-  }
-
-  // The error names the candidate that's at fault.
-  claim if @stage is :unmeasurable(stopped) { fails :unmeasurable(name) and name == stopped }
-  claim if fails :unfinished { @completed_rounds() != @planned_rounds }
-  claim if fails :disturbed(_) { @completed_rounds() == @planned_rounds }
-  claim if @stage is :measuring(measured) and fails :unmeasurable(name) {
-    if report.analyze(@names, measured, @options.confidence) returns found {
-      any candidate, own_name in @names {
-        own_name == name
-          and (measured.too_brief[candidate]
-            or judging.is_untimed_winner(found, measured, candidate))
-      }
+      succeeds == guarantees.is_reportable(found, measured)
+        and (if succeeds { report.has_same_ranges(result, found) })
+        and (if fails :unmeasurable(name) { guarantees.names_unmeasurable(found, measured, name) })
+        and (if fails :disturbed(name) { guarantees.names_disturbed(found, measured, name) })
     }
   }
 
-  // A candidate's code isn't blamed if the clock timed every block and its work plainly showed.
-  claim if @stage is :measuring(measured) and fails :unmeasurable(name) {
-    any candidate, own_name in @names {
-      own_name == name
-        and (measured.too_brief[candidate]
-          or 4 * measured.blocks_showing_work[candidate] <= 3 * @options.blocks)
-    }
-  }
-
-  // A candidate is only called disturbed if its work showed, and no candidate is unmeasurable.
-  claim if @stage is :measuring(measured) and fails :disturbed(name) {
-    if report.analyze(@names, measured, @options.confidence) returns found {
-      not measured.too_brief.has(true)
-        and (any candidate, own_name in @names {
-          own_name == name and judging.is_untimed_winner(found, measured, candidate)
-        })
-        and every candidate in 0..@names.size {
-          if judging.is_untimed_winner(found, measured, candidate) {
-            judging.run_shows_work_spec(measured, candidate)
-          }
-        }
-    }
-  }
-
-  // Nothing is ever called faster at no cost at all.
-  claim if succeeds {
-    every first in 0..@names.size {
-      every second in 0..@names.size {
-        if result.verdict_between(first, second) is :winner(named) {
-          result.costs_ns[named].value > 0.0
-        }
-      }
-    }
-  }
-
-  // It's made from the measured rounds alone.
-  claim if succeeds {
-    @stage is :measuring(measured)
-      and report.has_same_ranges(result, report.analyze(@names, measured, @options.confidence))
-  }
+  claim if succeeds { guarantees.has_no_free_winner(result) }
 
   // It has a check exactly if one was asked for, with that baseline and that margin.
   claim if succeeds { (result.check is none) == (@options.baseline is none) }
@@ -541,49 +494,24 @@ pub fn Comparison.report(self) -> Report fails ReportError {
     @options.baseline == @names[checked.baseline] and identical(checked.margin, @options.margin)
   }
 
-  // A finding goes by its own candidate's range, with the baseline as the divisor.
+  // The check follows from the report's own ranges.
   claim if succeeds and result.check is some(checked) and @stage is :measuring(measured) {
-    every candidate, finding in checked.findings {
-      if finding is some(own) {
-        check.fits(
-          own,
-          result.ratio(candidate, checked.baseline),
-          judging.is_timed_spec(result, measured, candidate)
-            and judging.is_timed_spec(result, measured, checked.baseline),
-          @options.margin,
-        )
-      }
-    }
+    guarantees.findings_fit_ranges(result, checked, measured)
   }
 
-  // A check passes exactly if every cost was timed, and nothing may be slower than the margin
-  // allows.
   claim if succeeds and result.check is some(checked) and @stage is :measuring(measured) {
-    (checked.outcome is :passed) == every candidate in 0..@names.size {
-      judging.is_timed_spec(result, measured, candidate)
-        and (candidate == checked.baseline
-          or result.ratio(candidate, checked.baseline).high <= 1.0 + @options.margin)
-    }
+    (checked.outcome is :passed) == guarantees.deserves_to_pass(result, checked, measured)
   }
 
-  // A regressed candidate loses its pair with the baseline, and an improved one wins it.
   claim if succeeds and result.check is some(checked) {
-    every candidate, finding in checked.findings {
-      verdict = result.verdict_between(candidate, checked.baseline)
-      match finding {
-        some(:regressed) => verdict == :winner(checked.baseline)
-        some(:improved) => verdict == :winner(candidate)
-        else => true
-      }
-    }
+    guarantees.findings_fit_verdicts(result, checked)
   }
 
   // More blocks aren't suggested when a cost is untimed, nor too few to help, nor too many to run.
   claim if succeeds
       and result.check?.suggested_blocks is some(suggested)
       and @stage is :measuring(measured) {
-    2 * @options.blocks <= suggested <= 100_000
-      and every candidate in 0..@names.size { judging.is_timed_spec(result, measured, candidate) }
+    2 * @options.blocks <= suggested <= 100_000 and guarantees.are_all_timed(result, measured)
   }
 
   match @stage {
