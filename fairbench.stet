@@ -389,8 +389,8 @@ pub fn Comparison.record(edit self, batch: Batch, elapsed_ns: Int) fails RecordE
       (current, :unsettled) => @stage is :calibrating(after)
         and after.settled == before.settled
         and identical(after.current, current)
-      (current, :settled(_)) => {
-        settled = before.settled + [current.summary()]
+      (_, :settled(own)) => {
+        settled = before.settled + [own]
         match @stage {
           :calibrating(after) => after.settled == settled and after.current.is_fresh()
           :measuring(measured) => measured.plan.sizes == sharing.shared_sizes(settled)
@@ -424,8 +424,8 @@ pub fn Comparison.record(edit self, batch: Batch, elapsed_ns: Int) fails RecordE
     :calibrating(state) => match state.current.record(elapsed_ns) {
       :unsettled => {}
       :unmeasurable => @stage = :unmeasurable(@names[batch.candidate])
-      :settled(_) => {
-        settled = state.settled + [state.current.summary()]
+      :settled(own) => {
+        settled = state.settled + [own]
         if settled.size < @names.size {
           @stage = calibrating(settled, @target_ns, @options.max_calls)
         } else {

@@ -52,18 +52,26 @@ pub data Calibrated { sizes: Sizes, short_ns: i128, long_ns: i128 }
 
 pub fn Calibrated.total_ns(self) -> i128 { @short_ns + @long_ns }
 
-pub type Outcome = unsettled | settled(Sizes) | unmeasurable
+// Where a calibration stands after a reading.
+pub type Progress = unsettled | settled(Calibrated) | unmeasurable
 
-// A trial is a short batch and then a long one. The lists of readings are those of the present
-// sizes.
+// A trial is a short batch and then a long one.
 pub type Calibration {
   pub readonly target_ns: Nanoseconds,
   pub readonly max_calls: CallLimit,
   sizes: Sizes,
+
+  // The readings since the last trial that failed, which are all of the present sizes.
   short_readings: List<Nanoseconds> = [],
   long_readings: List<Nanoseconds> = [],
+
+  // How many times the largest sizes that `max_calls` allows have failed, and been tried again.
   retries: Int = 0,
+
+  // The least of all the readings so far, at any size. No fixed overhead is more than this.
   fastest_ns: Nanoseconds = Int.max_value(),
+
+  // How many of the failed trials were overruns.
   overruns: Int = 0,
 }
   claim 0 <= @overruns < max_overruns
@@ -90,45 +98,38 @@ fn Calibration.next_length(self) -> Length {
   if @short_readings.size == @long_readings.size { :short } else { :long }
 }
 
-pub fn Calibration.record(edit self, elapsed_ns: Nanoseconds) -> Outcome {
-  // Sizes are only accepted once each of five long batches took the target longer than each of five
-  // short ones, and each of those took a tenth of the target.
-  claim if result is :settled(sizes) {
-    sizes == old @sizes
-      and old @short_readings.size == 5
-      and old @long_readings.size == 4
-      and every long in old @long_readings + [elapsed_ns] {
-        every short in old @short_readings {
-          long - short >= old @target_ns and short >= old @target_ns / 10
-        }
-      }
-  }
-
-  // No batch at those sizes was too brief for the clock, whose tick is at most a hundredth of the
-  // target.
-  claim if result is :settled(_) {
-    every reading in @short_readings + @long_readings { reading >= 10 * (@target_ns / 100) }
-  }
-
-  // They're accepted as soon as that's so, and are only given up when a trial falls short. A
-  // candidate is only given up on once that has happened five times at the largest sizes that the
-  // limit allows, or at its sixth overrun.
+// Takes the reading for a batch of `calls()`.
+pub fn Calibration.record(edit self, elapsed_ns: Nanoseconds) -> Progress {
   spec ends_trial = old @short_readings.size > old @long_readings.size
-  spec passes = every long in old @long_readings + [elapsed_ns] {
-    every short in old @short_readings {
-      long - short >= old @target_ns and short >= old @target_ns / 10
-    }
+  spec shorts = if ends_trial { old @short_readings } else { old @short_readings + [elapsed_ns] }
+  spec longs = if ends_trial { old @long_readings + [elapsed_ns] } else { old @long_readings }
+  spec fails_trial = ends_trial and not clears_target_spec(shorts, longs, old @target_ns)
+
+  // Readings are kept as they came, and never outlive the attempt that they were taken in.
+  claim if fails_trial {
+    @short_readings.is_empty() and @long_readings.is_empty()
+  } else {
+    @short_readings == shorts and @long_readings == longs and @sizes == old @sizes
   }
 
-  claim if ends_trial and passes and old @short_readings.size == 5 { result is :settled(_) }
-  claim if @sizes != old @sizes or result is :unmeasurable { ends_trial and not passes }
+  // Sizes are accepted exactly when five trials in a row have passed. None of those batches was too
+  // brief for the clock, whose tick is at most a hundredth of the target.
+  claim (result is :settled(_)) == (ends_trial and not fails_trial and longs.size == 5)
+  claim if result is :settled(found) {
+    found.sizes == @sizes
+      and found.short_ns == shorts.sum()
+      and found.long_ns == longs.sum()
+      and every reading in shorts + longs { reading >= 10 * (@target_ns / 100) }
+  }
 
-  spec fails_at_limit = ends_trial and not passes and old @sizes.long + 4 > old @max_calls
+  // A candidate is given up on exactly at its fifth failure at the largest sizes that the limit
+  // allows, or at its sixth overrun.
+  spec is_at_limit = old @sizes.long + 4 > old @max_calls
   spec bar_ns = max(old @target_ns, 10 * min(old @fastest_ns, elapsed_ns)) * (1 << old @overruns)
-  spec is_overrun = ends_trial
-    and not passes
-    and not fails_at_limit
-    and (old @short_readings).last() is some(short_ns)
+  spec fails_at_limit = fails_trial and is_at_limit
+  spec is_overrun = fails_trial
+    and not is_at_limit
+    and shorts.last() is some(short_ns)
     and min(short_ns, elapsed_ns) >= bar_ns
 
   claim (result is :unmeasurable)
@@ -137,15 +138,6 @@ pub fn Calibration.record(edit self, elapsed_ns: Nanoseconds) -> Outcome {
   claim @overruns == old @overruns + Int(is_overrun and result is :unsettled)
   claim @retries == old @retries + Int(fails_at_limit and result is :unsettled)
 
-  // Readings are kept as they came, and never outlive the attempt that they were taken in.
-  claim if ends_trial and not passes {
-    @short_readings.is_empty() and @long_readings.is_empty()
-  } else if old @short_readings.size > old @long_readings.size {
-    @short_readings == old @short_readings and @long_readings == old @long_readings + [elapsed_ns]
-  } else {
-    @short_readings == old @short_readings + [elapsed_ns] and @long_readings == old @long_readings
-  }
-
   @fastest_ns = min(@fastest_ns, elapsed_ns)
   if @next_length() is :short {
     @short_readings.push(elapsed_ns)
@@ -153,27 +145,8 @@ pub fn Calibration.record(edit self, elapsed_ns: Nanoseconds) -> Outcome {
   }
 
   @long_readings.push(elapsed_ns)
-  if @clears_target() {
-    return if @long_readings.size == trials { :settled(@sizes) } else { :unsettled }
-  }
-
-  briefer_ns = min(@short_readings[@short_readings.size - 1], elapsed_ns)
-  @short_readings.clear()
-  @long_readings.clear()
-  short = min(2 * @sizes.short, @max_calls / long_factor)
-  if short == @sizes.short {
-    if @retries >= attempts_at_limit - 1 { return :unmeasurable }
-    @retries += 1
-    return :unsettled
-  }
-
-  if briefer_ns >= @overrun_ns() {
-    if @overruns == max_overruns - 1 { return :unmeasurable }
-    @overruns += 1
-  }
-
-  @sizes = Sizes { short, long: long_factor * short }
-  :unsettled
+  if not @clears_target() { return @fail_trial() }
+  if @long_readings.size == trials { :settled(@summary()) } else { :unsettled }
 }
 
 fn Calibration.clears_target(self) -> Bool {
@@ -181,13 +154,51 @@ fn Calibration.clears_target(self) -> Bool {
     and @long_readings.all(long => @short_readings.all(short => long - short >= @target_ns))
 }
 
-// How long both batches of a failed trial have to take for it to be an overrun.
-fn Calibration.overrun_ns(self) -> i128 {
-  max(i128(@target_ns), overrun_factor * i128(@fastest_ns)) * (1 << @overruns)
+// Whether each long batch took the target longer than each short one, and each of those took a
+// tenth of the target. The claims hold `clears_target` to this, so the two mustn't share any code.
+spec fn clears_target_spec(shorts: [Nanoseconds], longs: [Nanoseconds], target_ns: Int) -> Bool {
+  every long in longs {
+    every short in shorts { long - short >= target_ns and short >= target_ns / 10 }
+  }
 }
 
-// What it found, once the sizes have settled.
-pub fn Calibration.summary(self) -> Calibrated {
+// Starts a new attempt after a trial that fell short, at larger sizes if the limit allows.
+fn Calibration.fail_trial(edit self) -> Progress {
+  is_overrun = @is_overrun()
+  @short_readings.clear()
+  @long_readings.clear()
+  doubled = @doubled_sizes()
+  if doubled == @sizes { return @retry() }
+  if is_overrun {
+    if @overruns == max_overruns - 1 { return :unmeasurable }
+    @overruns += 1
+  }
+
+  @sizes = doubled
+  :unsettled
+}
+
+// Whether both batches of the last trial took long enough for its failure to be an overrun.
+fn Calibration.is_overrun(self) -> Bool {
+  last = @long_readings.size - 1
+  bar_ns = max(i128(@target_ns), overrun_factor * i128(@fastest_ns)) * (1 << @overruns)
+  min(@short_readings[last], @long_readings[last]) >= bar_ns
+}
+
+// Twice the present sizes, or the largest that the limit allows.
+fn Calibration.doubled_sizes(self) -> Sizes {
+  short = min(2 * @sizes.short, @max_calls / long_factor)
+  Sizes { short, long: long_factor * short }
+}
+
+// Gives sizes that can't grow another attempt, if they have one left.
+fn Calibration.retry(edit self) -> Progress {
+  if @retries >= attempts_at_limit - 1 { return :unmeasurable }
+  @retries += 1
+  :unsettled
+}
+
+fn Calibration.summary(self) -> Calibrated {
   claim result.sizes == @sizes
   claim result.short_ns == @short_readings.sum() and result.long_ns == @long_readings.sum()
 
@@ -202,9 +213,9 @@ pub fn Calibration.summary(self) -> Calibrated {
 pub fn with_reading(
   take calibration: Calibration,
   elapsed_ns: Nanoseconds,
-) -> (Calibration, Outcome) {
-  outcome = calibration.record(elapsed_ns)
-  (calibration, outcome)
+) -> (Calibration, Progress) {
+  progress = calibration.record(elapsed_ns)
+  (calibration, progress)
 }
 
 pub spec fn Calibration.is_fresh(self) -> Bool {
