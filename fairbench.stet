@@ -15,9 +15,10 @@
 
 pub module
 
+import ./plan/batches { Plan }
 import ./plan/calibration { Calibrated, Calibration, Sizes }
 import ./plan/forecast
-import ./plan/measurement { Measurement, Plan }
+import ./plan/measurement { Measurement }
 import ./plan/schedule
 import ./plan/sharing
 import ./stats/check
@@ -30,7 +31,7 @@ pub type Check = check.Check
 pub type Estimate = estimate.Estimate
 pub type Finding = check.Finding
 pub type Outcome = check.Outcome
-pub type Place = measurement.Place
+pub type Place = batches.Place
 pub type Report = report.Report
 pub type Verdict = report.Verdict
 

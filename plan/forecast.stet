@@ -1,7 +1,7 @@
 // Says how long one block should take, from the readings that settled each candidate's sizes.
 
+import ./batches { Plan }
 import ./calibration { Calibrated, Nanoseconds }
-import ./measurement { Plan }
 import ./schedule
 
 // Returns none if the time is too large to count.

@@ -1,3 +1,5 @@
+import ./calibration { Sizes }
+
 fn plan_for(candidates: Size, seed: Int) -> Plan {
   Plan {
     sizes: List.filled_by(candidates, i => Sizes { short: i + 1, long: 4 * (i + 1) }),

@@ -1,10 +1,11 @@
+import ../plan/batches { Plan }
 import ../plan/calibration { Sizes }
 
 // Each row has one block's cost for each candidate.
 fn report_of(blocks: [List<Int>], confidence: Confidence = 0.95) -> Report {
   names = List.filled_by(blocks[0].size, i => "c{i}")
   sizes = List.filled(names.size, Sizes { short: 667, long: 2668 })
-  var measured = Measurement.new(measurement.Plan {
+  var measured = Measurement.new(Plan {
     sizes,
     blocks: blocks.size,
     seed: 0,
