@@ -5,6 +5,9 @@ import ./calibration { CallLimit, Nanoseconds, Sizes }
 import ./readings
 import ./schedule { Length, Round }
 
+// A long batch has this many short ones' worth of calls more than a short batch does.
+const shorts_apart = calibration.long_factor - 1
+
 // Which batches will run, and on what clock. It's fixed before the first of them.
 pub data Plan {
   sizes: List<Sizes>,
@@ -20,8 +23,8 @@ pub data Plan {
 // The fewest and the most calls that a round adds to a size. A negative number takes calls away.
 pub data Extras { fewest: Int, most: Int }
 
-// A batch varies by nearly three short ones, since with much less, a flush that comes about once a
-// block stays in step with the blocks. A short batch still has fewer calls than any long one.
+// A batch varies by nearly the whole gap between the two sizes, since with much less, a flush that
+// comes about once a block stays in step with the blocks.
 //
 // Near the limit the range is lowered. It's narrowed only as far as it takes to leave a short batch
 // long enough for the clock.
@@ -31,6 +34,9 @@ pub fn Plan.extras(self, sizes: Sizes) -> Extras {
   claim 1 <= sizes.short + result.fewest and sizes.long + result.most <= @max_calls
   claim result.fewest <= 0 <= result.most and result.fewest < result.most
   claim sizes.short + result.most < sizes.long + result.fewest
+
+  // The limit has no effect once it holds seven short batches: four for a long batch, and three for
+  // its extra calls.
   claim if 7 * sizes.short <= @max_calls {
     result.fewest == 0 and result.most == 3 * sizes.short - 2
   }
@@ -39,8 +45,13 @@ pub fn Plan.extras(self, sizes: Sizes) -> Extras {
   // ticks.
   claim (sizes.short + result.fewest) * @target_ticks >= 30 * sizes.short
 
-  briefest = sizes.short.ceil_div(@target_ticks / (3 * readings.min_measured_ticks))
-  width = 3 * sizes.short - 2
+  // The gap is three short batches, and the width is two calls under that. One keeps every short
+  // batch smaller than any long one. The other holds the smallest sizes, which the slowest calls
+  // get, to a single extra call, and the least `max_calls` has room for just that.
+  width = shorts_apart * sizes.short - 2
+
+  // The gap took the target, so this is the fewest calls that should still take ten ticks.
+  briefest = sizes.short.ceil_div(@target_ticks / (shorts_apart * readings.min_measured_ticks))
   most = min(width, @max_calls - sizes.long)
   Extras { fewest: max(most - width, briefest - sizes.short), most }
 }

@@ -15,7 +15,7 @@ import ./schedule { Length }
 pub const long_factor = 4
 
 // A size has to pass this many trials, so that a slow first call or a stall can't settle it.
-const trials = 5
+pub const trials = 5
 
 // The largest sizes get this many attempts, so that a slow first call or a stall can't end the
 // comparison.
