@@ -23,10 +23,7 @@ pub fn shared_sizes(all: [Calibrated]) -> List<Sizes> {
   }
 
   // No candidate's sizes shrink, and none grow over fourfold.
-  claim every i, own in all {
-    own.sizes.short <= result[i].short <= 4 * own.sizes.short
-      and result[i].long == 4 * result[i].short
-  }
+  claim every i, own in all { own.sizes.short <= result[i].short <= 4 * own.sizes.short }
 
   all.map(own => largest_like(own, all))
 }

@@ -18,11 +18,11 @@ pub data Series { costs: List<F64>, clock_error: F64 } where costs.size >= 2
 // The mean, with a Student's t interval of `critical` standard errors.
 pub fn cost(series: Series, critical: F64) -> Estimate {
   average = mean(series.costs)
-  margin = critical * standard_error(series.costs) + series.clock_error
+  half_width = critical * standard_error(series.costs) + series.clock_error
 
   // Noise can make a fitted cost negative, but no true cost is.
   value = max(average, 0.0)
-  Estimate { value, low: max(average - margin, 0.0), high: value + margin }
+  Estimate { value, low: max(average - half_width, 0.0), high: value + half_width }
 }
 
 // The ratio of two means, with Fieller's interval. It pairs the costs by block, so noise that both

@@ -39,7 +39,7 @@ test "two costs that are lost in noise may have any ratio" {
   expect ratio(lost, lost, 3.0) == Estimate { value: 1.0, low: 0.0, high: F64.infinity() }
 }
 
-test "a negative cost counts as 0, and its whole margin lies above that" {
+test "a negative cost counts as 0, and a half-width of its range lies above that" {
   lost = Series { costs: [-3.0, -3.0], clock_error: 0.5 }
   expect cost(lost, 3.0).is_about(0.0, 0.0, 0.5)
   expect ratio(lost, exact([10.0, 10.0]), 3.0).is_about(0.0, 0.0, 0.05)

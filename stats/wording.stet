@@ -29,12 +29,12 @@ pub Report is Shown {
 // The costlier one goes on top, so that a wide gap isn't rounded to 0.
 fn Report.pair_text(self, first: Size, second: Size) -> Text {
   (top, bottom) = if @ratio(first, second).value < 1.0 { (second, first) } else { (first, second) }
-  finding = match @verdict_between(top, bottom) {
+  conclusion = match @verdict_between(top, bottom) {
     :winner(named) => "{@names[named]} is faster"
     :inconclusive => "insufficient evidence"
   }
 
-  "{@names[top]} / {@names[bottom]}: {ratio_text(@ratio(top, bottom))}, {finding}"
+  "{@names[top]} / {@names[bottom]}: {ratio_text(@ratio(top, bottom))}, {conclusion}"
 }
 
 fn Report.finding_text(self, candidate: Size, finding: check.Finding, checked: Check) -> Text {

@@ -38,7 +38,7 @@ test "a margin whose batches are too long to count is refused, but only with a b
   expect Comparison.new(old_and_new, longest_tick + 1, options) fails :margin_too_fine
 }
 
-test "an unknown baseline is refused after the older refusals, and before too fine a margin" {
+test "an unknown baseline is refused after bad names or too many rounds, and before too fine a margin" {
   options = Options { blocks: 1 << 56, baseline: "nobody", margin: 0.001 }
   expect Comparison.new(["a"], 10.pow(15), options) fails :too_few_candidates
   expect Comparison.new(["a", "a"], 10.pow(15), options) fails :duplicate_name("a")

@@ -61,9 +61,9 @@ expect student_t(0.05, 29).to_fixed(3) == "2.045" and student_t(0.01, 10).to_fix
 
 fn cost_of(sample: Sample, t: F64) -> Estimate {
   error = (covariance(sample.costs, sample.costs) / F64(sample.costs.size)).sqrt()
-  margin = t * error + sample.clock_error
+  half_width = t * error + sample.clock_error
   value = mean(sample.costs)
-  Estimate { value, low: max(value - margin, 0.0), high: value + margin }
+  Estimate { value, low: max(value - half_width, 0.0), high: value + half_width }
 }
 
 // Fieller's lower limit, as a root of a x^2 - 2 b x + c, with the clock's errors against it.

@@ -1,7 +1,7 @@
 // Compares candidates whose calls don't all cost the same, such as a writer that flushes now and
 // then. The cost to be found is the mean.
 
-import fairbench { Batch, CallLimit, Comparison, Options, Report, ReportError }
+import fairbench { Batch, Comparison, Options, Report, ReportError }
 import random
 import ./helpers { drive, overhead_ns, rounded_ns, tick }
 
@@ -102,9 +102,8 @@ fn slow_writer(first_flush: Int) -> Writer {
 }
 
 test "a writer seldom loses to its equal under the least limit that's allowed" {
-  max_calls = [3, 4, 5].filter_map(limit => CallLimit.of(limit))[0]
   reports = List.filled_by(100, seed => {
-    against_its_equals(slow_writer(first_flush: 3), 2, Options { seed, max_calls })
+    against_its_equals(slow_writer(first_flush: 3), 2, Options { seed, max_calls: 5 })
   })
 
   expect winners(reports) <= 12
