@@ -519,8 +519,8 @@ pub fn Comparison.report(self) -> Report fails ReportError {
     :measuring(measured) if measured.is_finished() => {
       found = judging.timed_report(@names, measured, @options.confidence) catch refusal {
         match refusal.flaw {
-          :unmeasurable => fail :unmeasurable(@names[refusal.candidate])
-          :disturbed => fail :disturbed(@names[refusal.candidate])
+          :unmeasurable => fail :unmeasurable(refusal.name)
+          :disturbed => fail :disturbed(refusal.name)
         }
       }
 

@@ -145,7 +145,10 @@ pub fn Calibration.record(edit self, elapsed_ns: Nanoseconds) -> Progress {
   }
 
   @long_readings.push(elapsed_ns)
-  if not @clears_target() { return @fail_trial() }
+  if not @clears_target() {
+    return @fail_trial(briefer_ns: min(@short_readings[@short_readings.size - 1], elapsed_ns))
+  }
+
   if @long_readings.size == trials { :settled(@summary()) } else { :unsettled }
 }
 
@@ -163,13 +166,13 @@ spec fn clears_target_spec(shorts: [Nanoseconds], longs: [Nanoseconds], target_n
 }
 
 // Starts a new attempt after a trial that fell short, at larger sizes if the limit allows.
-fn Calibration.fail_trial(edit self) -> Progress {
-  is_overrun = @is_overrun()
+// `briefer_ns` is the lesser of its two readings.
+fn Calibration.fail_trial(edit self, briefer_ns: Nanoseconds) -> Progress {
   @short_readings.clear()
   @long_readings.clear()
   doubled = @doubled_sizes()
   if doubled == @sizes { return @retry() }
-  if is_overrun {
+  if briefer_ns >= @overrun_ns() {
     if @overruns == max_overruns - 1 { return :unmeasurable }
     @overruns += 1
   }
@@ -178,11 +181,9 @@ fn Calibration.fail_trial(edit self) -> Progress {
   :unsettled
 }
 
-// Whether both batches of the last trial took long enough for its failure to be an overrun.
-fn Calibration.is_overrun(self) -> Bool {
-  last = @long_readings.size - 1
-  bar_ns = max(i128(@target_ns), overrun_factor * i128(@fastest_ns)) * (1 << @overruns)
-  min(@short_readings[last], @long_readings[last]) >= bar_ns
+// How long both batches of a failed trial have to take for it to be an overrun.
+fn Calibration.overrun_ns(self) -> i128 {
+  max(i128(@target_ns), overrun_factor * i128(@fastest_ns)) * (1 << @overruns)
 }
 
 // Twice the present sizes, or the largest that the limit allows.

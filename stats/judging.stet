@@ -8,7 +8,7 @@ import ../plan/measurement { Measurement }
 import ./report { Confidence, Report }
 
 // Why there's no report, and which candidate is at fault.
-pub data Refusal { flaw: Flaw, candidate: Size }
+pub data Refusal { flaw: Flaw, name: Text }
 pub type Flaw = unmeasurable | disturbed
 
 // Works out a report without a check, unless the clock couldn't time a candidate well enough.
@@ -18,7 +18,7 @@ pub fn timed_report(names: [Text], measured: Measurement, confidence: Confidence
   proved require measured.is_finished() and measured.plan.blocks >= 2
 
   if measured.too_brief.find(true) is some(candidate) {
-    fail Refusal { flaw: :unmeasurable, candidate }
+    fail Refusal { flaw: :unmeasurable, name: names[candidate] }
   }
 
   found = report.analyze(names, measured, confidence)
@@ -26,10 +26,13 @@ pub fn timed_report(names: [Text], measured: Measurement, confidence: Confidence
 
   // Running again won't cure an unmeasurable candidate, so it's named first.
   if flaws.find(:unmeasurable) is some(candidate) {
-    fail Refusal { flaw: :unmeasurable, candidate }
+    fail Refusal { flaw: :unmeasurable, name: names[candidate] }
   }
 
-  if flaws.find(:disturbed) is some(candidate) { fail Refusal { flaw: :disturbed, candidate } }
+  if flaws.find(:disturbed) is some(candidate) {
+    fail Refusal { flaw: :disturbed, name: names[candidate] }
+  }
+
   found
 }
 
