@@ -263,7 +263,7 @@ The proofs stop at the formulas. They say what goes into the costs and the range
 - Blocks are only suggested for an undecided check whose costs were all timed, and then from twice the present blocks to 100,000.
 
 **The forecast, and changing the blocks**
-- There's no forecast until every candidate is calibrated. After that it's none only if an Int can't count it, and it never changes. It's never 0, and it follows the formula above, with the middle of each candidate's range of batch sizes as its mean batch.
+- There's no forecast until every candidate is calibrated. After that it's none only if an Int can't count it, and it never changes. It's never 0, and it follows the formula above, for the mean batch that it's given.
 - Until a measured reading is recorded, a change to 2 or more blocks is accepted exactly when an Int can count its rounds, and the planned rounds show it at once. After that, nothing changes the planned rounds. A change that's refused changes nothing.
 - Changing the blocks at the start is the same as starting with that many. Changing them just after a calibration reading is the same as changing them just before it.
 
